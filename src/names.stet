@@ -1,0 +1,38 @@
+// The names of volunteers, villages and skills.
+import unicode
+
+// A name becomes a file's name. This leaves room for a suffix in the 255 bytes that Linux allows.
+const max_bytes = 200
+
+pub type Name = Text where is_name(it)
+
+fn is_name(text: Str) -> Bool {
+  1 <= text.size <= max_bytes
+    and not text.starts_with(".")
+    and not text.has('/')
+    and not text.chars.any(char => char.is_unsafe_to_print())
+}
+
+pub data BadName { typed: Text }
+
+pub BadName is Shown {
+  fn text(self) -> LogLine {
+    "{@typed} can't be a name: use 1 to {max_bytes} printable bytes, with no slash or leading dot"
+  }
+}
+
+// Case and spacing are dropped, so that one person can't join two teams as "Ann" and as "ann".
+pub fn parse(typed: Str) -> Name {
+  Name.of(unicode.name_key(typed).words().list().join(" ")) else fail BadName { typed }
+}
+
+expect parse("  Rahima   BEGUM ") == "rahima begum"
+expect parse("রহিমা") == "রহিমা"
+expect parse("Jose\u{301}") == parse("JOS\u{c9}")
+expect parse("a".repeat(200)).size == 200
+
+test "a name can't leave its folder, hide in it or drive a terminal" {
+  expect parse(each("", " ", "..", ".ann", "a/b", "a\u{1b}[2J", "a".repeat(201))) fails BadName {
+    ..,
+  }
+}
