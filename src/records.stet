@@ -1,0 +1,25 @@
+// What a drill's files hold. Each file is named after the volunteer or village that it's about.
+import json { Json }
+import time
+import ./names { Name }
+
+pub type Skills = List<Name> where it.size > 0, "needs at least one skill"
+
+// One check-in. No two check-ins ever get the same place, so it also tells them apart.
+pub data Card { place: Size, skills: Skills }
+
+// A village's need for a team. A role is a skill, and is listed once for each person.
+pub data Request { number: Size, urgency: Size, roles: Skills, answer_within_ms: time.Milliseconds }
+
+pub data Seat { role: Name, name: Name, place: Size, has_accepted: Bool }
+
+// The people who were called for a village. The same file becomes the team when it's published.
+pub data Roster { call: Size, called_at: Moment, seats: List<Seat> }
+
+// The last number of each kind that was given out.
+pub data Counters { place: Size = 0, request: Size = 0, call: Size = 0 }
+
+pub Card is Json { is_saved = true }
+pub Request is Json { is_saved = true }
+pub Roster is Json { is_saved = true }
+pub Counters is Json { is_saved = true }
