@@ -1,0 +1,233 @@
+// A drill at one moment, and the rules for what happens next. Nothing here touches a file.
+import ./matching
+import ./names { Name }
+import ./records { Card, Counters, Request, Roster, Seat }
+import ./sparing
+
+pub data Board {
+  // The cards that a running process holds a lock on, by volunteer.
+  cards: Map<Name, Card> = Map(),
+
+  // The volunteers whose card was left behind by a process that has ended.
+  abandoned: List<Name> = [],
+
+  // These three are by village. A request stays after its team is published, so that publishing
+  // has only one file to move.
+  requests: Map<Name, Request> = Map(),
+  calls: Map<Name, Roster> = Map(),
+  teams: Map<Name, Roster> = Map(),
+  counters: Counters = Counters {},
+}
+
+// Any process may take the next step, and each leaves a board that another can carry on from.
+pub type Step =
+  | discard(volunteers: List<Name>)
+  | withdraw(village: Name)
+  | publish(village: Name)
+  | call(village: Name, roster: Roster)
+
+spec fn is_on_any(rosters: Map<Name, Roster>, name: Name) -> Bool {
+  any _, roster in rosters {
+    any seat in roster.seats { seat.name == name }
+  }
+}
+
+// The roster would make a proper team for this village, if everyone on it accepted.
+spec fn is_sound(board: Board, village: Name, roster: Roster) -> Bool {
+  not board.teams.has(village)
+    and covers_roles(board, village, roster.seats)
+    and (every seat in roster.seats { is_qualified(board, seat) })
+    and (every seat in roster.seats { not is_on_any(board.teams, seat.name) })
+    and has_no_repeats(roster.seats)
+}
+
+spec fn covers_roles(board: Board, village: Name, seats: [Seat]) -> Bool {
+  board.requests.get(village) is some(request)
+    and seats.size == request.roles.size
+    and every at in 0..seats.size { seats[at].role == request.roles[at] }
+}
+
+// The very check-in that was called is still there, and has the skill.
+spec fn is_qualified(board: Board, seat: Seat) -> Bool {
+  board.cards.get(seat.name) is some(card)
+    and card.place == seat.place
+    and card.skills.has(seat.role)
+}
+
+spec fn has_no_repeats(seats: [Seat]) -> Bool {
+  every at in 0..seats.size {
+    every other in 0..at { seats[at].name != seats[other].name }
+  }
+}
+
+pub spec fn may_publish(board: Board, village: Name) -> Bool {
+  board.calls.get(village) is some(roster)
+    and is_sound(board, village, roster)
+    and every seat in roster.seats { seat.has_accepted }
+}
+
+// This check-in was called, and let the time run out without accepting.
+spec fn has_missed_call(board: Board, name: Name, now: Moment) -> Bool {
+  any village, roster in board.calls {
+    board.requests.get(village) is some(request)
+      and now - roster.called_at > request.answer_within_ms
+      and any seat in roster.seats {
+        seat.name == name and not seat.has_accepted and board.cards.get(name)?.place == seat.place
+      }
+  }
+}
+
+pub spec fn may_discard(board: Board, name: Name, now: Moment) -> Bool {
+  board.abandoned.has(name) or has_missed_call(board, name, now)
+}
+
+// Returns none when there's nothing to do until someone arrives, answers, leaves or is late.
+pub fn Board.next_step(self, now: Moment) -> Step? {
+  claim if result is some(:publish(village)) { may_publish(self, village) }
+  claim if result is some(:discard(volunteers)) {
+    every name in volunteers { may_discard(self, name, now) }
+  }
+
+  // A call is never dropped while it could still succeed, and never left once it has.
+  claim if result is some(:withdraw(village)) {
+    @calls.get(village) is some(roster) and not is_sound(self, village, roster)
+  }
+
+  claim if result is none {
+    every village, _ in @calls { not may_publish(self, village) }
+  }
+
+  // A new call is for qualified people who aren't spoken for, and accepts for none of them.
+  claim if result is some(:call(village, roster)) {
+    not @calls.has(village)
+      and is_sound(self, village, roster)
+      and every seat in roster.seats { not seat.has_accepted and not is_on_any(@calls, seat.name) }
+  }
+
+  if not @abandoned.is_empty() { return :discard(@abandoned) }
+
+  assigned = members(@teams)
+  for village, roster in @calls {
+    late = @late_members(village, now)
+    if not late.is_empty() { return :discard(late) }
+    if not @can_succeed(village, roster, assigned) { return :withdraw(village) }
+    if roster.seats.all(seat => seat.has_accepted) { return :publish(village) }
+  }
+
+  free = @free_cards()
+  villages = @waiting_villages()
+  wanted = villages.flat_map(village => copy @request_of(village).roles)
+  candidates = sparing.rank(free, wanted)
+  for village in villages {
+    seats = seats_for(@request_of(village).roles, candidates, free) else continue
+    return :call(village, Roster { call: @counters.call + 1, called_at: now, seats })
+  }
+
+  none
+}
+
+fn members(rosters: Map<Name, Roster>) -> Set<Name> {
+  claim every name: Name { result.has(name) == is_on_any(rosters, name) }
+
+  var found = Set<Name>()
+  for _, roster in rosters {
+    invariant every name in found { is_on_any(rosters, name) }
+    invariant every village, done in rosters {
+      _rest.has(village) or every seat in done.seats { found.has(seat.name) }
+    }
+
+    spec before = found
+    for at, seat in roster.seats {
+      invariant every name in found { is_on_any(rosters, name) }
+      invariant every name in before { found.has(name) }
+      invariant every done in 0..at { found.has(roster.seats[done].name) }
+
+      _ = found.add(seat.name)
+    }
+  }
+
+  found
+}
+
+fn Board.is_overdue(self, village: Name, now: Moment) -> Bool {
+  @calls.get(village) is some(roster)
+    and @requests.get(village) is some(request)
+    and now - roster.called_at > request.answer_within_ms
+}
+
+fn Board.late_members(self, village: Name, now: Moment) -> List<Name> {
+  claim every name in result { has_missed_call(self, name, now) }
+
+  roster = @calls.get(village) else return []
+  if not @is_overdue(village, now) { return [] }
+
+  roster.seats
+    .filter(seat => not seat.has_accepted and @cards.get(seat.name)?.place == seat.place)
+    .map(seat => copy seat.name)
+}
+
+// A call comes back from a file, so this takes nothing about it on trust.
+fn Board.can_succeed(self, village: Name, roster: Roster, assigned: Set<Name>) -> Bool {
+  proved require every name: Name { assigned.has(name) == is_on_any(@teams, name) }
+  claim result == is_sound(self, village, roster)
+
+  request = @requests.get(village) else return false
+  if @teams.has(village) or roster.seats.size != request.roles.size { return false }
+
+  for at, seat in roster.seats {
+    card = @cards.get(seat.name) else return false
+    if card.place != seat.place or assigned.has(seat.name) { return false }
+    if seat.role != request.roles[at] or not card.skills.has(seat.role) { return false }
+    if roster.seats[..at].any(earlier => earlier.name == seat.name) { return false }
+  }
+
+  true
+}
+
+// The cards of the people who are neither called nor on a team.
+pub fn Board.free_cards(self) -> Map<Name, Card> {
+  claim every name, card in result {
+    @cards.get(name) == card and not is_on_any(@calls, name) and not is_on_any(@teams, name)
+  }
+
+  called = members(@calls)
+  assigned = members(@teams)
+  var free = @cards
+  free.retain((name, _) => not called.has(name) and not assigned.has(name))
+  free
+}
+
+// The villages that have neither a call nor a team: the most urgent first, and then the earliest.
+pub fn Board.waiting_villages(self) -> List<Name> {
+  claim every village in result { not @calls.has(village) and not @teams.has(village) }
+
+  @requests.keys()
+    .filter(village => not @calls.has(village) and not @teams.has(village))
+    .sorted_by(village => (-@request_of(village).urgency, @request_of(village).number))
+}
+
+pub fn Board.request_of(self, village: Name) -> read Request {
+  @requests.get(village) else panic("the village has a request")
+}
+
+fn seats_for(roles: [Name], candidates: matching.Candidates, free: Map<Name, Card>) -> List<Seat>? {
+  proved require every name, skills in candidates {
+    free.get(name) is some(card) and card.skills == skills
+  }
+
+  claim if result is some(seats) {
+    seats.size == roles.size and has_no_repeats(seats) and every at in 0..seats.size {
+      seats[at].role == roles[at]
+        and not seats[at].has_accepted
+        and free.get(seats[at].name) is some(card)
+        and card.place == seats[at].place
+        and card.skills.has(roles[at])
+    }
+  }
+
+  people = try matching.fill(roles, candidates)
+  List.filled_by(roles.size, at => {
+    card = free.get(people[at]) else panic("every candidate has a card")
+    Seat { role: roles[at], name: people[at], place: card.place, has_accepted: false }
+  })
+}

@@ -1,0 +1,135 @@
+const noon = Moment.from_seconds(1_800_000_000)
+
+fn name_list(words: Str) -> List<Name> { words.words().map(word => names.parse(word)) }
+
+fn Board.arrive(edit self, name: Name, skills: Str) {
+  @counters.place += 1
+  @cards[name] = Card { place: @counters.place, skills: name_list(skills) }
+}
+
+fn Board.ask(edit self, village: Name, urgency: Size, roles: Str) {
+  @counters.request += 1
+  @requests[village] = Request {
+    number: @counters.request,
+    urgency,
+    roles: name_list(roles),
+    answer_within_ms: 1m,
+  }
+}
+
+fn Board.agree(edit self, name: Name) {
+  for _, edit roster in @calls {
+    for edit seat in roster.seats {
+      if seat.name == name { seat.has_accepted = true }
+    }
+  }
+}
+
+// Takes every step that's due, as the desk does with files.
+fn Board.settle(edit self, now: Moment = noon) {
+  while @next_step(now) is some(step) {
+    match step {
+      :discard(volunteers) => {
+        @cards.retain((name, _) => not volunteers.has(name))
+        @abandoned.retain(name => not volunteers.has(name))
+      }
+      :withdraw(village) => _ = @calls.swap_remove(village)
+      :publish(village) => @teams[village] = @calls.swap_remove(village) else panic("it was called")
+      :call(village, roster) => {
+        @counters.call = roster.call
+        @calls[village] = roster
+      }
+    }
+  }
+}
+
+fn listed(rosters: Map<Name, Roster>) -> Text {
+  rosters
+    .map((village, roster) => "{village}: {roster.seats.map(seat => copy seat.name).join(" ")}")
+    .join(", ")
+}
+
+// Ann and Bob have been called for Kalapara, and Cy is waiting.
+fn board_with_call() -> Board {
+  var board = Board {}
+  board.ask("kalapara", 1, "medic boat")
+  board.arrive("ann", "medic")
+  board.arrive("bob", "boat")
+  board.arrive("cy", "boat")
+  board.settle()
+  board
+}
+
+test "a team is published only when the last member accepts" {
+  var board = board_with_call()
+  board.agree("ann")
+  board.settle()
+  expect listed(board.calls) == "kalapara: ann bob" and board.teams.is_empty()
+
+  board.agree("bob")
+  board.settle()
+  expect listed(board.teams) == "kalapara: ann bob" and board.calls.is_empty()
+}
+
+test "the most urgent village that can be staffed is called, and the earlier of two equals" {
+  var board = Board {}
+  board.ask("calm", 1, "medic")
+  board.ask("first", 5, "medic")
+  board.ask("equal", 5, "medic")
+  board.ask("stuck", 9, "medic pilot")
+  board.arrive("ann", "medic")
+  board.settle()
+  expect listed(board.calls) == "first: ann"
+}
+
+test "the only medic isn't sent out as a boat driver" {
+  var board = Board {}
+  board.arrive("ann", "boat medic")
+  board.arrive("bob", "boat")
+  board.ask("ferry", 9, "boat")
+  board.ask("clinic", 1, "medic")
+  board.settle()
+  expect listed(board.calls) == "ferry: bob, clinic: ann"
+}
+
+test "someone who accepted and then checked in afresh has to be asked again" {
+  var board = board_with_call()
+  board.agree("ann")
+  board.agree("bob")
+  board.arrive("ann", "medic")
+  board.settle()
+  expect board.teams.is_empty() and board.calls.get("kalapara")?.call == 2
+}
+
+test "only the member who doesn't answer in time is checked out" {
+  var board = board_with_call()
+  board.agree("ann")
+  expect board.next_step(noon + 1m) is none
+  expect board.next_step(noon - 24h) is none
+
+  board.settle(noon + 1m + 1ms)
+  expect board.cards.keys() == ["ann", "cy"] and listed(board.calls) == "kalapara: ann cy"
+}
+
+type Damage = repeated | unqualified | short | wrong_role | on_a_team | canceled
+
+test "a call that couldn't make a proper team is withdrawn, though everyone has accepted" {
+  var board = board_with_call()
+  board.cards["ann"] = Card { place: 1, skills: ["medic", "boat"] }
+  board.agree("ann")
+  board.agree("bob")
+  expect board.next_step(noon) == :publish("kalapara")
+
+  var roster = board.calls.get("kalapara") else panic("it was called")
+  match each(Damage.all) {
+    :repeated => roster.seats[1] = Seat { ..roster.seats[0], role: "boat" }
+    :unqualified => board.cards["bob"] = Card { place: 2, skills: ["cook"] }
+    :short => roster.seats.truncate(1)
+    :wrong_role => roster.seats[0].role = "boat"
+    :on_a_team => board.teams["other"] = Roster { ..roster, seats: [roster.seats[0]] }
+    :canceled => board.requests = Map()
+  }
+
+  board.calls["kalapara"] = roster
+  expect board.next_step(noon) == :withdraw("kalapara")
+}
