@@ -1,0 +1,35 @@
+// A village asks for a team, or takes its request back.
+import ./desk
+import ./names { Name }
+import ./records { Request, Skills }
+
+pub type Refusal = has_team(Name) | has_asked(Name) | has_not_asked(Name)
+
+pub Refusal is Shown {
+  fn text(self) -> LogLine {
+    match self {
+      :has_team(village) => "{village} already has its team"
+      :has_asked(village) => "{village} has already asked for a team; cancel that to ask again"
+      :has_not_asked(village) => "{village} hasn't asked for a team"
+    }
+  }
+}
+
+pub fn ask(top: Path, village: Name, roles: Skills, urgency: Size, answer_within: Duration) {
+  turn = desk.take_turn(top)
+  board = turn.load()
+  if board.teams.has(village) { fail Refusal.has_team(village) }
+  if board.requests.has(village) { fail Refusal.has_asked(village) }
+
+  number = board.counters.request + 1
+  turn.add_request(village, Request { number, urgency, roles, answer_within_ms: answer_within })
+}
+
+pub fn cancel(top: Path, village: Name) {
+  turn = desk.take_turn(top)
+  board = turn.load()
+  if board.teams.has(village) { fail Refusal.has_team(village) }
+  if not board.requests.has(village) { fail Refusal.has_not_asked(village) }
+
+  turn.remove_request(village)
+}
