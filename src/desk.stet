@@ -3,18 +3,19 @@
 //   desk                   locked for the moment that it takes to read or change the rest
 //   counters.json          the last place, request and call that were given out
 //   requests/VILLAGE.json  what a village needs
+//   cards/NAME.json        a check-in, which lasts only while its process holds a lock on the file
+//   calls/VILLAGE.json     the people who have been asked to go, and which of them have accepted
+//   teams/VILLAGE.json     a call that everyone accepted, moved here by one rename
 import io
 import json { Json }
 import system
 import ./board { Board }
 import ./names { Name }
-import ./records { Counters, Request }
+import ./records { Card, Counters, Request, Roster }
 
 const suffix = ".json"
 
-table Drawer {
-  requests
-}
+type Drawer = requests | cards | calls | teams
 
 pub type Trouble = no_drill(folder: Text) | damaged(file: Text, reason: Text)
 
@@ -61,7 +62,81 @@ pub fn inspect(top: Path) -> Board {
 }
 
 pub fn Desk.load(self) -> Board {
-  Board { requests: @read_drawer<Request>(:requests), counters: @read_counters() }
+  var board = Board {
+    requests: @read_drawer<Request>(:requests),
+    calls: @read_drawer<Roster>(:calls),
+    teams: @read_drawer<Roster>(:teams),
+    counters: @read_counters(),
+  }
+
+  // A card that was left behind isn't read, since a crash may have cut it short.
+  for name in @names_in(:cards) {
+    path = @path(:cards, name)
+    file = io.open(path)
+    if is_locked(file) {
+      board.cards[name] = decode<Card>(path, file.read_all())
+    } else {
+      board.abandoned.push(name)
+    }
+  }
+
+  board
+}
+
+// The kernel drops a process's lock however it ends. The test is a shared lock, so that two readers
+// don't take each other for the volunteer.
+fn is_locked(card: io.File) -> Bool {
+  card.lock(0s, shared: true) catch io.Error { reason: :busy, .. } { return true }
+  false
+}
+
+// Takes every step that's due, and returns the board as it then stands. It reads the files again
+// for each step, so it carries on just the same from wherever another process was killed.
+pub fn Desk.settle(self) -> Board {
+  loop {
+    board = @load()
+    step = board.next_step(Clock.now()) else return board
+    match step {
+      :discard(volunteers) => @discard(volunteers)
+      :withdraw(village) => io.remove(@path(:calls, village), durable: false)
+      :publish(village) => @publish(village)
+      :call(village, roster) => {
+        @save_counters(Counters { ..board.counters, call: roster.call })
+        @save_call(village, roster)
+      }
+    }
+  }
+}
+
+// Ends the turn of a process that has made its change and is about to exit. The change stands even
+// if the steps that follow from it fail, since whoever is waiting will take them later.
+pub fn Desk.finish(take self) {
+  _ = @settle() catch e {
+    _ = take self
+    Log.line("muster: that's done, but teams can't be assembled just now: {e}")
+  }
+}
+
+// These removals aren't synced. After a power cut no card is locked, so they're simply made again.
+fn Desk.discard(self, volunteers: [Name]) {
+  for name in volunteers { io.remove(@path(:cards, name), durable: false) }
+}
+
+fn Desk.publish(self, village: Name) {
+  io.rename_new(@path(:calls, village), @path(:teams, village))
+}
+
+pub fn Desk.save_call(self, village: Name, roster: Roster) {
+  io.save(@path(:calls, village), encode(roster))
+}
+
+// A volunteer is checked in for as long as the returned file is locked.
+pub fn Desk.add_card(self, name: Name, card: Card) -> io.File {
+  @save_counters(Counters { ..@read_counters(), place: card.place })
+  file = io.create_new(@path(:cards, name), none)
+  file.lock(0s)
+  file.add(encode(card))
+  file
 }
 
 pub fn Desk.add_request(self, village: Name, request: Request) {

@@ -4,10 +4,25 @@
 // the folder DRILL.
 import cli
 import io
+import ./board
 import ./desk
 import ./names { Name }
 import ./status
 import ./villages
+
+// A team is published only if the board that was just read allows it.
+claim before desk.Desk.publish(_, village) {
+  last desk.Desk.load returned seen and board.may_publish(seen, village)
+}
+
+claim never uses io.rename_new except [desk.Desk.publish]
+
+// A card is removed only if its process has ended, or its volunteer missed a call.
+claim before desk.Desk.discard(_, volunteers) {
+  last desk.Desk.load returned seen
+    and last Clock.now returned now
+    and every name in volunteers { board.may_discard(seen, name, now) }
+}
 
 // Forms complete volunteer teams from whoever checks in.
 data Muster { drill: cli.File, command: Command }

@@ -23,6 +23,7 @@ pub fn ask(top: Path, village: Name, roles: Skills, urgency: Size, answer_within
 
   number = board.counters.request + 1
   turn.add_request(village, Request { number, urgency, roles, answer_within_ms: answer_within })
+  turn.finish()
 }
 
 pub fn cancel(top: Path, village: Name) {
@@ -32,4 +33,5 @@ pub fn cancel(top: Path, village: Name) {
   if not board.requests.has(village) { fail Refusal.has_not_asked(village) }
 
   turn.remove_request(village)
+  turn.finish()
 }

@@ -1,0 +1,57 @@
+import system { FakeDisk }
+
+with Fs, Disk, FileInfo, FileControl = FakeDisk.new()
+
+// Kalapara needs a medic and a boat.
+fn desk_with_request() -> Desk {
+  create("drill")
+  turn = take_turn("drill")
+  request = Request { number: 1, urgency: 0, roles: ["medic", "boat"], answer_within_ms: 1m }
+  turn.add_request("kalapara", request)
+  turn
+}
+
+fn Desk.accept_for_everyone(self) {
+  var roster = copy @settle().calls.get("kalapara") else panic("it was called")
+  for edit seat in roster.seats { seat.has_accepted = true }
+  @save_call("kalapara", roster)
+}
+
+test "a card counts only while it's locked" {
+  turn = desk_with_request()
+  card = turn.add_card("ann", Card { place: 1, skills: ["medic"] })
+  expect turn.load().cards.keys() == ["ann"]
+
+  card.close()
+  expect turn.load().cards.is_empty() and turn.load().abandoned == ["ann"]
+  expect turn.settle().abandoned.is_empty()
+}
+
+test "a card that a crash cut short is thrown away unread" {
+  turn = desk_with_request()
+  io.save("drill/cards/ann.json", "\{")
+  _ = turn.settle()
+  expect io.list_names("drill/cards").is_empty()
+}
+
+test "the call's own file becomes the team" {
+  turn = desk_with_request()
+  _ann = turn.add_card("ann", Card { place: 1, skills: ["medic"] })
+  _bob = turn.add_card("bob", Card { place: 2, skills: ["boat"] })
+  turn.accept_for_everyone()
+  accepted = io.read("drill/calls/kalapara.json")
+
+  expect turn.settle().calls.is_empty()
+  expect io.read("drill/teams/kalapara.json") == accepted
+}
+
+test "no team is published with a member who has gone, even one who accepted" {
+  turn = desk_with_request()
+  _ann = turn.add_card("ann", Card { place: 1, skills: ["medic"] })
+  bob = turn.add_card("bob", Card { place: 2, skills: ["boat"] })
+  turn.accept_for_everyone()
+  bob.close()
+
+  board = turn.settle()
+  expect board.teams.is_empty() and board.free_cards().keys() == ["ann"]
+}
