@@ -210,6 +210,10 @@ pub fn Board.request_of(self, village: Name) -> read Request {
   @requests.get(village) else panic("the village has a request")
 }
 
+pub fn Board.call_of(self, village: Name) -> read Roster {
+  @calls.get(village) else panic("the village has a call")
+}
+
 fn seats_for(roles: [Name], candidates: matching.Candidates, free: Map<Name, Card>) -> List<Seat>? {
   proved require every name, skills in candidates {
     free.get(name) is some(card) and card.skills == skills
@@ -230,4 +234,15 @@ fn seats_for(roles: [Name], candidates: matching.Candidates, free: Map<Name, Car
     card = free.get(people[at]) else panic("every candidate has a card")
     Seat { role: roles[at], name: people[at], place: card.place, has_accepted: false }
   })
+}
+
+// One person's part in a call or a team.
+pub data Posting { village: Name, roster: Roster, seat: Seat }
+
+pub fn posting_in(rosters: Map<Name, Roster>, name: Name) -> Posting? {
+  for village, roster in rosters {
+    if roster.seat_of(name) is some(seat) { return Posting { village, roster, seat } }
+  }
+
+  none
 }

@@ -1,6 +1,7 @@
 // A drill's folder, which is all that its processes share.
 //
-//   desk                   locked for the moment that it takes to read or change the rest
+//   desk                   locked for the moment that it takes to read or change the rest,
+//                          and stamped with the time whenever someone looks for steps to take
 //   counters.json          the last place, request and call that were given out
 //   requests/VILLAGE.json  what a village needs
 //   cards/NAME.json        a check-in, which lasts only while its process holds a lock on the file
@@ -41,12 +42,13 @@ pub fn create(top: Path) {
   _ = io.open_to_write("{top}/desk")
 }
 
-pub fn take_turn(top: Path) -> Desk {
+// Fails with `busy` if someone else's turn outlasts `wait`.
+pub fn take_turn(top: Path, wait: Duration = forever) -> Desk {
   lock = io.open_to_write("{top}/desk", create: false) catch io.Error { reason: :missing, .. } {
     fail Trouble.no_drill("{top.display()}")
   }
 
-  lock.lock()
+  lock.lock(wait)
   Desk { top, lock }
 }
 
@@ -58,7 +60,15 @@ pub fn inspect(top: Path) -> Board {
 
   lock.lock(shared: true)
   reading = Desk { top, lock }
+  reading.secure_teams()
   reading.load()
+}
+
+// This changes each time that anyone settles the drill. It can be read without a turn.
+pub fn read_stamp(top: Path) -> List<u8> {
+  io.read("{top}/desk") catch io.Error { reason: :missing, .. } {
+    fail Trouble.no_drill("{top.display()}")
+  }
 }
 
 pub fn Desk.load(self) -> Board {
@@ -93,14 +103,22 @@ fn is_locked(card: io.File) -> Bool {
 // Takes every step that's due, and returns the board as it then stands. It reads the files again
 // for each step, so it carries on just the same from wherever another process was killed.
 pub fn Desk.settle(self) -> Board {
+  @lock.write_at(0, "{Clock.now().micros()}\n")
   loop {
     board = @load()
     step = board.next_step(Clock.now()) else return board
     match step {
       :discard(volunteers) => @discard(volunteers)
-      :withdraw(village) => io.remove(@path(:calls, village), durable: false)
-      :publish(village) => @publish(village)
+      :withdraw(village) => {
+        @ring(board.call_of(village))
+        io.remove(@path(:calls, village), durable: false)
+      }
+      :publish(village) => {
+        @ring(board.call_of(village))
+        @publish(village)
+      }
       :call(village, roster) => {
+        @ring(roster)
         @save_counters(Counters { ..board.counters, call: roster.call })
         @save_call(village, roster)
       }
@@ -117,6 +135,20 @@ pub fn Desk.finish(take self) {
   }
 }
 
+// Tells the members to come to the desk, by adding a blank line to each one's card. It's done
+// before the step that concerns them, so that a crash can't leave a step taken and its members
+// untold. They can't look until this turn is over.
+fn Desk.ring(self, roster: Roster) {
+  for seat in roster.seats {
+    path = @path(:cards, seat.name)
+    card = io.open_to_write(path, create: false) catch io.Error { reason: :missing, .. } {
+      continue
+    }
+
+    card.add("\n")
+  }
+}
+
 // These removals aren't synced. After a power cut no card is locked, so they're simply made again.
 fn Desk.discard(self, volunteers: [Name]) {
   for name in volunteers { io.remove(@path(:cards, name), durable: false) }
@@ -130,13 +162,29 @@ pub fn Desk.save_call(self, village: Name, roster: Roster) {
   io.save(@path(:calls, village), encode(roster))
 }
 
-// A volunteer is checked in for as long as the returned file is locked.
-pub fn Desk.add_card(self, name: Name, card: Card) -> io.File {
+// Whoever published a team may have been killed before the rename reached the disk, so call this
+// before telling anyone about one.
+pub fn Desk.secure_teams(self) { io.sync("{@top}/teams") }
+
+// A volunteer is checked in for as long as their process keeps this.
+pub type HeldCard { path: Path, file: io.File }
+
+// The card's size, which grows at each ring. It's none once the card has been taken away, even if
+// a later check-in has put another in its place.
+pub fn HeldCard.rings(self) -> Int? {
+  found = try io.stat(@path)
+  if found.is_same_file(@file.stat()) { found.size } else { none }
+}
+
+pub fn HeldCard.release(self) { @file.unlock() }
+
+pub fn Desk.add_card(self, name: Name, card: Card) -> HeldCard {
   @save_counters(Counters { ..@read_counters(), place: card.place })
-  file = io.create_new(@path(:cards, name), none)
+  path = @path(:cards, name)
+  file = io.create_new(path, none)
   file.lock(0s)
   file.add(encode(card))
-  file
+  HeldCard { path, file }
 }
 
 pub fn Desk.add_request(self, village: Name, request: Request) {

@@ -22,7 +22,7 @@ test "a card counts only while it's locked" {
   card = turn.add_card("ann", Card { place: 1, skills: ["medic"] })
   expect turn.load().cards.keys() == ["ann"]
 
-  card.close()
+  card.release()
   expect turn.load().cards.is_empty() and turn.load().abandoned == ["ann"]
   expect turn.settle().abandoned.is_empty()
 }
@@ -50,7 +50,7 @@ test "no team is published with a member who has gone, even one who accepted" {
   _ann = turn.add_card("ann", Card { place: 1, skills: ["medic"] })
   bob = turn.add_card("bob", Card { place: 2, skills: ["boat"] })
   turn.accept_for_everyone()
-  bob.close()
+  bob.release()
 
   board = turn.settle()
   expect board.teams.is_empty() and board.free_cards().keys() == ["ann"]

@@ -9,6 +9,7 @@ import ./desk
 import ./names { Name }
 import ./status
 import ./villages
+import ./volunteer
 
 // A team is published only if the board that was just read allows it.
 claim before desk.Desk.publish(_, village) {
@@ -31,6 +32,7 @@ type Command =
   | open                                     // start a drill in the folder DRILL
   | need(village: Text, roles: Words, Need)  // ask for a team, with a skill for each member
   | cancel(village: Text)                    // take back a village's request
+  | check_in(name: Text, skills: Words)      // wait to be called for a team
   | status                                   // show the teams, and who is still waiting
 
 data Need {
@@ -55,6 +57,7 @@ fn run(top: Path, command: Command) -> u8 {
     :need(village, roles, need) =>
       villages.ask(top, names.parse(village), parse_all(roles), need.urgency, need.answer_within)
     :cancel(village) => villages.cancel(top, names.parse(village))
+    :check_in(name, skills) => return volunteer.serve(top, names.parse(name), parse_all(skills))
     :status => io.write_stdout(status.report(desk.inspect(top)))
   }
 

@@ -1,6 +1,7 @@
 // These tests run the real main, as several processes on one simulated machine.
 import server/scenarios {
-  CommandResult, check_all_or_nothing, check_concurrent, run_command, write_file,
+  CommandResult, HostProcess, check_all_or_nothing, check_concurrent, run_command, start_command,
+  wait, write_file,
 }
 
 fn with_drill(scene: fn()) {
@@ -95,6 +96,65 @@ test "whatever fails, a request is made or canceled entirely or not at all" with
   with_drill(() => {
     succeed("need teknaf medic")
     command = each("drill need amtali boat", "drill cancel teknaf")
-    check_all_or_nothing(command, reads: ["drill status"], ignored_files: ["drill/counters.json"])
+
+    // A retry may skip a number, and the desk's stamp is just the time.
+    ignored_files: [Text] = ["drill/counters.json", "drill/desk"]
+    check_all_or_nothing(command, reads: ["drill status"], ignored_files: ignored_files)
+  })
+}
+
+// Starts a check-in, and gives the drill time to respond.
+fn arrive(arguments: Str) -> HostProcess {
+  process = start_command("drill check-in {arguments}")
+  wait(2s)
+  process
+}
+
+fn last_line(process: HostProcess) -> Text { copy process.stdout().lines().last() else "" }
+
+test "the arrival that completes a team sends everyone out" with scenarios {
+  with_drill(() => {
+    succeed("need Kalapara medic boat")
+    ann = arrive("Ann medic boat")
+    cy = arrive("Cy cook cook")
+    expect listed("Volunteers") == "1. ann: medic, boat; 2. cy: cook"
+
+    bob = arrive("Bob medic")
+    expect ann.exit_code() == 0 and bob.exit_code() == 0 and cy.exit_code() is none
+    expect last_line(ann) == "Go to kalapara as boat. Your team: bob (medic), ann (boat)."
+    expect run_command("drill status").stdout == """
+      Teams:
+        kalapara: bob (medic), ann (boat)
+      Calls: none
+      Villages waiting: none
+      Volunteers waiting:
+        2. cy: cook
+
+      """
+  })
+}
+
+test "nobody checks in twice, or again once they're on a team" with scenarios {
+  with_drill(() => {
+    _ = arrive("ann medic")
+    refuse("check-in ANN boat", `"ann" is already checked in at another terminal`)
+    succeed("need kalapara medic")
+    wait(2s)
+    refuse("check-in Ann boat", `"ann" is already on the team for kalapara, as medic`)
+    refuse(each("need kalapara boat", "cancel kalapara"), `"kalapara" already has its team`)
+  })
+}
+
+test "a killed check-in isn't called, and a new one joins the back of the line" with scenarios {
+  with_drill(() => {
+    arrive("ann medic").signal(:kill)
+    _ = arrive("bob boat")
+    succeed("need kalapara medic boat radio")
+    _ = arrive("cy radio")
+    expect listed("Calls") == ""
+
+    succeed("cancel kalapara")
+    _ = arrive("ann medic")
+    expect listed("Volunteers") == "2. bob: boat; 3. cy: radio; 4. ann: medic"
   })
 }

@@ -23,3 +23,18 @@ pub Card is Json { is_saved = true }
 pub Request is Json { is_saved = true }
 pub Roster is Json { is_saved = true }
 pub Counters is Json { is_saved = true }
+
+pub fn Roster.seat_of(self, name: Name) -> read Seat? {
+  @seats.first_where(seat => seat.name == name)
+}
+
+// One person's acceptance is theirs alone, and changes nothing else about the call.
+pub fn Roster.accepted_by(self, name: Name) -> Roster {
+  claim result.seats.size == @seats.size and result.call == @call and result.called_at == @called_at
+  claim every at, seat in @seats {
+    result.seats[at] == Seat { ..seat, has_accepted: seat.has_accepted or seat.name == name }
+  }
+
+  seats = @seats.map(seat => Seat { ..seat, has_accepted: seat.has_accepted or seat.name == name })
+  Roster { ..self, seats }
+}
