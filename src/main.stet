@@ -7,6 +7,7 @@ import io
 import ./board
 import ./desk
 import ./names { Name }
+import ./records
 import ./status
 import ./villages
 import ./volunteer
@@ -17,6 +18,8 @@ claim before desk.Desk.publish(_, village) {
 }
 
 claim never uses io.rename_new except [desk.Desk.publish]
+
+claim never uses records.Roster.accepted_by except [volunteer.Volunteer.use_turn]
 
 // A card is removed only if its process has ended, or its volunteer missed a call.
 claim before desk.Desk.discard(_, volunteers) {
@@ -29,15 +32,19 @@ claim before desk.Desk.discard(_, volunteers) {
 data Muster { drill: cli.File, command: Command }
 
 type Command =
-  | open                                     // start a drill in the folder DRILL
-  | need(village: Text, roles: Words, Need)  // ask for a team, with a skill for each member
-  | cancel(village: Text)                    // take back a village's request
-  | check_in(name: Text, skills: Words)      // wait to be called for a team
-  | status                                   // show the teams, and who is still waiting
+  | open                                          // start a drill in the folder DRILL
+  | need(village: Text, roles: Words, Need)       // ask for a team, with a skill for each member
+  | cancel(village: Text)                         // take back a village's request
+  | check_in(name: Text, skills: Words, CheckIn)  // wait to be called for a team
+  | status                                        // show the teams, and who is still waiting
 
 data Need {
   urgency: Size = 0,               // a higher number is served first
   answer_within: AnswerTime = 2m,  // how long the people who are called have to accept
+}
+
+data CheckIn {
+  yes: Bool,  // accept any call, without asking
 }
 
 type Words = List<Text> where it.size > 0
@@ -45,8 +52,11 @@ type AnswerTime = Duration where it >= 1s, "has to be at least 1s"
 
 Muster is cli.Cli { drill as "DRILL", command as "COMMAND" }
 
+CheckIn is cli.Cli { yes as "-y --yes" }
+
 Need is cli.Cli {
-  urgency as "--urgency N", answer_within as "--answer-within TIME"
+  urgency as "--urgency N"
+  answer_within as "--answer-within TIME"
 }
 
 fn parse_all(words: Words) -> List<Name> { words.map(word => names.parse(word)) }
@@ -57,7 +67,8 @@ fn run(top: Path, command: Command) -> u8 {
     :need(village, roles, need) =>
       villages.ask(top, names.parse(village), parse_all(roles), need.urgency, need.answer_within)
     :cancel(village) => villages.cancel(top, names.parse(village))
-    :check_in(name, skills) => return volunteer.serve(top, names.parse(name), parse_all(skills))
+    :check_in(name, skills, options) =>
+      return volunteer.serve(top, names.parse(name), parse_all(skills), options.yes)
     :status => io.write_stdout(status.report(desk.inspect(top)))
   }
 

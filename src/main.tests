@@ -115,11 +115,11 @@ fn last_line(process: HostProcess) -> Text { copy process.stdout().lines().last(
 test "the arrival that completes a team sends everyone out" with scenarios {
   with_drill(() => {
     succeed("need Kalapara medic boat")
-    ann = arrive("Ann medic boat")
+    ann = arrive("Ann medic boat --yes")
     cy = arrive("Cy cook cook")
     expect listed("Volunteers") == "1. ann: medic, boat; 2. cy: cook"
 
-    bob = arrive("Bob medic")
+    bob = arrive("Bob medic --yes")
     expect ann.exit_code() == 0 and bob.exit_code() == 0 and cy.exit_code() is none
     expect last_line(ann) == "Go to kalapara as boat. Your team: bob (medic), ann (boat)."
     expect run_command("drill status").stdout == """
@@ -136,7 +136,7 @@ test "the arrival that completes a team sends everyone out" with scenarios {
 
 test "nobody checks in twice, or again once they're on a team" with scenarios {
   with_drill(() => {
-    _ = arrive("ann medic")
+    _ = arrive("ann medic --yes")
     refuse("check-in ANN boat", `"ann" is already checked in at another terminal`)
     succeed("need kalapara medic")
     wait(2s)
@@ -156,5 +156,105 @@ test "a killed check-in isn't called, and a new one joins the back of the line" 
     succeed("cancel kalapara")
     _ = arrive("ann medic")
     expect listed("Volunteers") == "2. bob: boat; 3. cy: radio; 4. ann: medic"
+  })
+}
+
+fn say(process: HostProcess, line: Str) {
+  process.type_text("{line}\n")
+  wait(2s)
+}
+
+// Ann and Bob are called for Kalapara, with a minute to answer, and Ann accepts. Zoe checked in
+// between them, and isn't needed.
+fn with_call(scene: fn(HostProcess, HostProcess)) {
+  with_drill(() => {
+    succeed("need kalapara medic boat --answer-within 1m")
+    ann = arrive("ann medic")
+    _ = arrive("zoe medic")
+    bob = arrive("bob boat")
+    say(ann, "yes 1")
+    scene(ann, bob)
+  })
+}
+
+test "a team waits for its last member to accept" with scenarios {
+  with_call((ann, bob) => {
+    expect listed("Calls") == "1 for kalapara: ann (medic, accepted), bob (boat, asked)"
+    expect listed("Teams") == ""
+
+    say(bob, "yes 1")
+    expect ann.exit_code() == 0 and bob.exit_code() == 0
+    expect ann.stdout().lines() == [
+      "ann is checked in at place 1, and waiting for a team.",
+      "Call 1: kalapara needs you as medic.",
+      `Type "yes 1" within 60s to accept, or "no" to check out.`,
+      "You've accepted. Waiting for the rest of the team.",
+      "Go to kalapara as medic. Your team: ann (medic), bob (boat).",
+    ]
+  })
+}
+
+type Mishap = declines | closes_input | is_killed | says_nothing | is_suspended
+
+test "however an assembly fails, the others keep their places and are asked again" with scenarios {
+  with_call((ann, bob) => {
+    match each(Mishap.all) {
+      :declines => say(bob, "no")
+      :closes_input => bob.close_input()
+      :is_killed => bob.signal(:kill)
+      :says_nothing => wait(1m)
+      :is_suspended => {
+        bob.signal(:stop)
+        wait(1m)
+      }
+    }
+
+    wait(2s)
+    expect last_line(ann) == "Call 1 fell through. You still have place 1."
+    expect listed("Volunteers") == "1. ann: medic; 2. zoe: medic"
+
+    _ = arrive("cy boat --yes")
+    expect listed("Calls") == "2 for kalapara: ann (medic, asked), cy (boat, accepted)"
+  })
+}
+
+test "canceling a request sends everyone who was called back to their places" with scenarios {
+  with_call((_, _) => {
+    succeed("cancel kalapara")
+    expect listed("Volunteers") == "1. ann: medic; 2. zoe: medic; 3. bob: boat"
+  })
+}
+
+test "a yes counts only for the call that it names, and only once that's been shown"
+    with scenarios {
+  with_call((ann, bob) => {
+    say(ann, "yes 2")
+    _ = arrive("cy boat --yes")
+    say(bob, "no")
+    say(ann, each("yes 1", "yes"))
+    expect last_line(ann) == `Type "yes 2" to accept, or "no" to check out.`
+    expect listed("Calls") == "2 for kalapara: ann (medic, asked), cy (boat, accepted)"
+  })
+}
+
+test "a check-in that missed its call can't act for a new one of the same name" with scenarios {
+  with_call((_, bob) => {
+    bob.signal(:stop)
+    wait(1m)
+    _ = arrive("bob boat")
+    bob.type_text(each("yes 1\n", "yes 2\n", "no\n"))
+    bob.signal(:cont)
+    expect bob.wait_for_exit(2s) == 3
+    expect listed("Calls") == "2 for kalapara: ann (medic, asked), bob (boat, asked)"
+  })
+}
+
+test "someone who leaves just after their team is published is told where to go" with scenarios {
+  with_call((ann, bob) => {
+    ann.signal(:stop)
+    say(bob, "yes 1")
+    ann.type_text("no\n")
+    ann.signal(:cont)
+    expect ann.wait_for_exit(2s) == 0 and last_line(ann).starts_with("Go to kalapara as medic.")
   })
 }

@@ -3,6 +3,7 @@ import io
 import tasks
 import ./board { Board, Posting, posting_in }
 import ./desk { Desk, HeldCard }
+import ./keyboard { Answer, Keyboard }
 import ./names { Name }
 import ./records { Card, Skills }
 import ./status
@@ -21,13 +22,20 @@ pub Refusal is Shown {
   }
 }
 
-type Standing = waiting | called(Posting) | assigned(Posting) | missed_call
+type Standing =
+  | waiting
+  | called(posting: Posting, answer_within: Duration)
+  | assigned(Posting)
+  | missed_call
+  | left
 
 type Volunteer {
   top: Path,
   name: Name,
   place: Size,
   card: HeldCard,
+  accepts_any: Bool,
+  accepted_call: Size? = none,    // the last one that the volunteer said yes to
   standing: Standing = :waiting,  // as the volunteer was last told
   has_business: Bool = true,      // a turn is needed, whether or not the card has been rung
   rings: Int? = none,             // at the end of the last turn
@@ -35,22 +43,33 @@ type Volunteer {
 }
 
 // Returns the exit code: 0 on a team, and 3 if checked out without one.
-pub fn serve(top: Path, name: Name, skills: Skills) -> u8 {
-  var volunteer = check_in(top, name, skills)
+pub fn serve(top: Path, name: Name, skills: Skills, accepts_any: Bool) -> u8 {
+  var volunteer = check_in(top, name, skills, accepts_any), keyboard = Keyboard.new()
   Console.print("{name} is checked in at place {volunteer.place}, and waiting for a team.")
   loop {
     volunteer.attend()
-    match volunteer.standing {
-      :assigned(_) => return 0
-      :missed_call => return 3
-      :waiting | :called(_) => {}
-    }
+    if volunteer.standing.exit_code() is some(code) { return code }
 
-    _ = tasks.sleep(tick)
+    if accepts_any {
+      _ = tasks.sleep(tick)
+    } else {
+      for answer in tasks.limit_waits(tick, () => keyboard.read()) {
+        volunteer.hear(answer)
+        if volunteer.standing.exit_code() is some(code) { return code }
+      }
+    }
   }
 }
 
-fn check_in(top: Path, name: Name, skills: Skills) -> Volunteer {
+fn Standing.exit_code(self) -> u8? {
+  match self {
+    :assigned(_) => 0
+    :missed_call | :left => 3
+    :waiting | :called(_, _) => none
+  }
+}
+
+fn check_in(top: Path, name: Name, skills: Skills, accepts_any: Bool) -> Volunteer {
   turn = desk.take_turn(top)
   board = turn.settle()
   if posting_in(board.teams, name) is some(posting) {
@@ -62,7 +81,37 @@ fn check_in(top: Path, name: Name, skills: Skills) -> Volunteer {
 
   place = board.counters.place + 1
   card = turn.add_card(name, Card { place, skills: Set.of(skills).keys() })
-  Volunteer { top, name, place, card }
+  Volunteer { top, name, place, card, accepts_any }
+}
+
+fn Volunteer.hear(edit self, answer: Answer) {
+  match answer {
+    :accept(call) if call == @standing.call() => {
+      @accepted_call = call
+      @has_business = true
+    }
+    :accept(_) | :unclear => Console.print(
+      if @standing.call() is some(call) {
+        "Type \"yes {call}\" to accept, or \"no\" to check out."
+      } else {
+        "There's no call to answer yet. Type \"no\" to check out."
+      }
+    )
+    :leave => @tell(@leave())
+  }
+}
+
+// It's too late to leave once the team is published, and then the volunteer has to be told so.
+fn Volunteer.leave(self) -> Standing {
+  turn = desk.take_turn(@top)
+  if @assignment_on(turn.load()) is some(posting) {
+    turn.secure_teams()
+    return :assigned(posting)
+  }
+
+  @card.release()
+  turn.finish()
+  :left
 }
 
 // Takes a turn if there's a reason to, and tells the volunteer what has changed.
@@ -84,8 +133,13 @@ fn Volunteer.turn_if_due(edit self) -> Desk? {
 }
 
 fn Volunteer.use_turn(edit self, take turn: Desk) -> Standing {
+  // A process accepts only for its own volunteer, and only a call that they agreed to.
+  claim before records.Roster.accepted_by(roster, name) {
+    name == old @name and (old @accepts_any or old @accepted_call == roster.call)
+  }
+
   var standing = @standing_on(turn.settle())
-  if standing is :called(posting) and not posting.seat.has_accepted {
+  while standing is :called(posting, _) and not posting.seat.has_accepted and @agrees_to(posting) {
     turn.save_call(posting.village, posting.roster.accepted_by(@name))
     standing = @standing_on(turn.settle())
   }
@@ -96,40 +150,63 @@ fn Volunteer.use_turn(edit self, take turn: Desk) -> Standing {
   standing
 }
 
-fn Volunteer.standing_on(self, board: Board) -> Standing {
-  if posting_in(board.teams, @name) is some(posting) and posting.seat.place == @place {
-    return :assigned(posting)
-  }
+fn Volunteer.agrees_to(self, posting: Posting) -> Bool {
+  @accepts_any or @accepted_call == posting.roster.call
+}
 
+fn Volunteer.assignment_on(self, board: Board) -> Posting? {
+  posting = try posting_in(board.teams, @name)
+  if posting.seat.place == @place { posting } else { none }
+}
+
+// The board has to be settled, so that each of its calls has a request and only current members.
+fn Volunteer.standing_on(self, board: Board) -> Standing {
+  if @assignment_on(board) is some(posting) { return :assigned(posting) }
   if @card.rings() is none { return :missed_call }
-  if posting_in(board.calls, @name) is some(posting) { :called(posting) } else { :waiting }
+  posting = posting_in(board.calls, @name) else return :waiting
+  :called(posting, board.request_of(posting.village).answer_within_ms)
 }
 
 fn Standing.call(self) -> Size? {
   match self {
-    :called(posting) | :assigned(posting) => posting.roster.call
-    :waiting | :missed_call => none
+    :called(posting, _) | :assigned(posting) => posting.roster.call
+    :waiting | :missed_call | :left => none
   }
 }
 
 fn Volunteer.tell(edit self, take standing: Standing) {
-  is_news = standing.call() != @standing.call()
-  if is_news and @standing.call() is some(call) and standing is not :missed_call {
-    Console.print("Call {call} fell through. You still have place {@place}.")
-  }
-
-  match standing {
-    :waiting => {}
-    :called(posting) => if is_news {
-      Console.print(
-        "Call {posting.roster.call}: {posting.village} needs you as {posting.seat.role}."
-      )
-    }
-    :assigned(posting) => Console.print(
-      "Go to {posting.village} as {posting.seat.role}. Your team: {status.lineup(posting.roster)}."
-    )
-    :missed_call => Console.print("You didn't accept a call in time, so you're checked out.")
-  }
-
+  for line in news(@standing, standing, @place) { Console.print(line) }
   @standing = standing
+}
+
+fn news(before: Standing, now: Standing, place: Size) -> List<Text> {
+  var lines = List<Text>()
+  is_same_call = before.call() == now.call()
+  if not is_same_call and before.call() is some(call) and now is not :missed_call | :left {
+    lines.push("Call {call} fell through. You still have place {place}.")
+  }
+
+  match now {
+    :waiting => {}
+    :called(Posting { village, roster, seat }, time) => {
+      if not is_same_call {
+        lines.push("Call {roster.call}: {village} needs you as {seat.role}.")
+      }
+
+      if seat.has_accepted {
+        was_told = is_same_call and before is :called(earlier, _) and earlier.seat.has_accepted
+        if not was_told {
+          lines.push("You've accepted. Waiting for the rest of the team.")
+        }
+      } else if not is_same_call {
+        lines.push("Type \"yes {roster.call}\" within {time} to accept, or \"no\" to check out.")
+      }
+    }
+    :assigned(Posting { village, roster, seat }) =>
+      lines.push("Go to {village} as {seat.role}. Your team: {status.lineup(roster)}.")
+    :missed_call => lines.push("You didn't accept a call in time, so you're checked out.")
+    :left => lines.push("You're checked out.")
+  }
+
+  lines
 }
