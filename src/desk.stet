@@ -167,7 +167,7 @@ pub fn Desk.save_call(self, village: Name, roster: Roster) {
 pub fn Desk.secure_teams(self) { io.sync("{@top}/teams") }
 
 // A volunteer is checked in for as long as their process keeps this.
-pub type HeldCard { path: Path, file: io.File }
+pub type HeldCard { pub readonly path: Path, file: io.File }
 
 // The card's size, which grows at each ring. It's none once the card has been taken away, even if
 // a later check-in has put another in its place.

@@ -258,3 +258,13 @@ test "someone who leaves just after their team is published is told where to go"
     expect ann.wait_for_exit(2s) == 0 and last_line(ann).starts_with("Go to kalapara as medic.")
   })
 }
+
+test "a call reaches its members without waiting for their next tick" with scenarios {
+  with_drill(() => {
+    ann = arrive("ann medic")
+    wait(each(0..5) * 100ms)
+    succeed("need kalapara medic")
+    wait(50ms)
+    expect ann.stdout().contains("kalapara needs you")
+  })
+}

@@ -1,6 +1,7 @@
 // One check-in: a process that holds its card and waits, until it's on a team or checked out.
 import io
 import tasks
+import ./bell { Bell }
 import ./board { Board, Posting, posting_in }
 import ./desk { Desk, HeldCard }
 import ./keyboard { Answer, Keyboard }
@@ -39,24 +40,25 @@ type Volunteer {
   standing: Standing = :waiting,  // as the volunteer was last told
   has_business: Bool = true,      // a turn is needed, whether or not the card has been rung
   rings: Int? = none,             // at the end of the last turn
-  stamp: List<u8> = [],           // at the last tick
+  next_look: MonotonicTime,       // at the desk's stamp
+  stamp: List<u8> = [],           // at the last look
 }
 
 // Returns the exit code: 0 on a team, and 3 if checked out without one.
 pub fn serve(top: Path, name: Name, skills: Skills, accepts_any: Bool) -> u8 {
-  var volunteer = check_in(top, name, skills, accepts_any), keyboard = Keyboard.new()
+  var volunteer = check_in(top, name, skills, accepts_any)
+  var keyboard = Keyboard.new(is_used: not accepts_any)
+  bell = Bell.on(volunteer.card.path)
   Console.print("{name} is checked in at place {volunteer.place}, and waiting for a team.")
   loop {
     volunteer.attend()
     if volunteer.standing.exit_code() is some(code) { return code }
 
-    if accepts_any {
-      _ = tasks.sleep(tick)
-    } else {
-      for answer in tasks.limit_waits(tick, () => keyboard.read()) {
-        volunteer.hear(answer)
-        if volunteer.standing.exit_code() is some(code) { return code }
-      }
+    (answers, _) =
+      tasks.limit_waits(tick, () => tasks.race(() => keyboard.read(), () => bell.wait()))
+    for answer in answers {
+      volunteer.hear(answer)
+      if volunteer.standing.exit_code() is some(code) { return code }
     }
   }
 }
@@ -81,7 +83,7 @@ fn check_in(top: Path, name: Name, skills: Skills, accepts_any: Bool) -> Volunte
 
   place = board.counters.place + 1
   card = turn.add_card(name, Card { place, skills: Set.of(skills).keys() })
-  Volunteer { top, name, place, card, accepts_any }
+  Volunteer { top, name, place, card, accepts_any, next_look: Clock.monotonic() }
 }
 
 fn Volunteer.hear(edit self, answer: Answer) {
@@ -126,6 +128,10 @@ fn Volunteer.attend(edit self) {
 // them looks in each tick.
 fn Volunteer.turn_if_due(edit self) -> Desk? {
   if @has_business or @card.rings() != @rings { return desk.take_turn(@top) }
+
+  now = Clock.monotonic()
+  if now < @next_look { return none }
+  @next_look = now + tick
 
   stamp = desk.read_stamp(@top)
   if replace(edit @stamp, stamp) != stamp { return none }
