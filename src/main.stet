@@ -4,6 +4,7 @@
 // the folder DRILL.
 import cli
 import io
+import sockets
 import ./board
 import ./desk
 import ./names { Name }
@@ -75,9 +76,20 @@ fn run(top: Path, command: Command) -> u8 {
   0
 }
 
-fn main() -> u8 {
-  muster = cli.read<Muster>("muster") catch e { return cli.report(e) }
+fn run_and_report(muster: Muster) -> u8 {
   run(muster.drill.path(), muster.command) catch e {
     io.report(if e is names.BadName(_) { 2 } else { 1 }, "muster: {e}")
   }
+}
+
+fn main() -> u8 {
+  muster = cli.read<Muster>("muster") catch e { return cli.report(e) }
+
+  // Ctrl-Z is ignored, since a process that was suspended during its turn would hold up the drill.
+  (exit_code, received) = sockets.receive_signals([:tstp], _ => {
+    sockets.until_signal([:int, :term, :hup], 10s, () => run_and_report(muster))
+  })
+
+  if exit_code != 0 and received is some(signal) { Signals.exit_with_signal(signal) }
+  exit_code
 }

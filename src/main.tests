@@ -1,7 +1,7 @@
 // These tests run the real main, as several processes on one simulated machine.
 import server/scenarios {
-  CommandResult, HostProcess, check_all_or_nothing, check_concurrent, run_command, start_command,
-  wait, write_file,
+  CommandResult, HostProcess, check_all_or_nothing, check_concurrent, remove_file, run_command,
+  set_disk_fault, start_command, wait, write_file,
 }
 
 fn with_drill(scene: fn()) {
@@ -194,13 +194,14 @@ test "a team waits for its last member to accept" with scenarios {
   })
 }
 
-type Mishap = declines | closes_input | is_killed | says_nothing | is_suspended
+type Mishap = declines | closes_input | is_interrupted | is_killed | says_nothing | is_suspended
 
 test "however an assembly fails, the others keep their places and are asked again" with scenarios {
   with_call((ann, bob) => {
     match each(Mishap.all) {
       :declines => say(bob, "no")
       :closes_input => bob.close_input()
+      :is_interrupted => bob.signal(:int)
       :is_killed => bob.signal(:kill)
       :says_nothing => wait(1m)
       :is_suspended => {
@@ -266,5 +267,50 @@ test "a call reaches its members without waiting for their next tick" with scena
     succeed("need kalapara medic")
     wait(50ms)
     expect ann.stdout().contains("kalapara needs you")
+  })
+}
+
+test "a signal checks the volunteer out, and Ctrl-Z does nothing" with scenarios {
+  with_call((ann, _) => {
+    ann.signal(:tstp)
+    wait(1s)
+    expect ann.exit_code() is none
+
+    ann.signal(:term)
+    expect ann.wait_for_exit(1s) == 143 and last_line(ann) == "You're checked out."
+    expect listed("Calls") == "2 for kalapara: zoe (medic, asked), bob (boat, asked)"
+  })
+}
+
+test "an answer that's given while the disk is full is recorded once there's room" with scenarios {
+  with_call((ann, bob) => {
+    set_disk_fault(:full)
+    say(bob, "yes 1")
+    wait(5s)
+    expect bob.stderr().count("you keep your place") == 1
+
+    set_disk_fault(:ok)
+    expect ann.wait_for_exit(2s) == 0 and bob.wait_for_exit(2s) == 0
+  })
+}
+
+test "a damaged file holds the drill up until it's removed, and nobody loses their place"
+    with scenarios {
+  with_drill(() => {
+    ann = arrive("ann medic")
+    write_file("drill/teams/teknaf.json", "\{")
+    wait(5s)
+    expect ann.stderr().count("is damaged") == 1
+
+    remove_file("drill/teams/teknaf.json")
+    expect listed("Volunteers") == "1. ann: medic"
+  })
+}
+
+test "a check-in ends if its drill is removed" with scenarios {
+  with_drill(() => {
+    ann = arrive("ann medic")
+    remove_file("drill/desk")
+    expect ann.wait_for_exit(2s) == 1 and ann.stderr().contains("no drill")
   })
 }

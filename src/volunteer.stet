@@ -1,5 +1,6 @@
 // One check-in: a process that holds its card and waits, until it's on a team or checked out.
 import io
+import system
 import tasks
 import ./bell { Bell }
 import ./board { Board, Posting, posting_in }
@@ -42,9 +43,11 @@ type Volunteer {
   rings: Int? = none,             // at the end of the last turn
   next_look: MonotonicTime,       // at the desk's stamp
   stamp: List<u8> = [],           // at the last look
+  trouble: Text? = none,          // what was last reported, while turns are failing
 }
 
-// Returns the exit code: 0 on a team, and 3 if checked out without one.
+// Returns the exit code: 0 on a team, and 3 if checked out without one. If it's canceled, as by
+// Ctrl-C, the volunteer leaves.
 pub fn serve(top: Path, name: Name, skills: Skills, accepts_any: Bool) -> u8 {
   var volunteer = check_in(top, name, skills, accepts_any)
   var keyboard = Keyboard.new(is_used: not accepts_any)
@@ -54,8 +57,9 @@ pub fn serve(top: Path, name: Name, skills: Skills, accepts_any: Bool) -> u8 {
     volunteer.attend()
     if volunteer.standing.exit_code() is some(code) { return code }
 
-    (answers, _) =
-      tasks.limit_waits(tick, () => tasks.race(() => keyboard.read(), () => bell.wait()))
+    var answers =
+      tasks.limit_waits(tick, () => tasks.race(() => keyboard.read(), () => bell.wait())).0
+    if tasks.is_canceled() { answers = [:leave] }
     for answer in answers {
       volunteer.hear(answer)
       if volunteer.standing.exit_code() is some(code) { return code }
@@ -99,7 +103,7 @@ fn Volunteer.hear(edit self, answer: Answer) {
         "There's no call to answer yet. Type \"no\" to check out."
       }
     )
-    :leave => @tell(@leave())
+    :leave => @tell(as_cleanup(() => @leave()))
   }
 }
 
@@ -117,10 +121,32 @@ fn Volunteer.leave(self) -> Standing {
 }
 
 // Takes a turn if there's a reason to, and tells the volunteer what has changed.
+// A full disk or a damaged file mustn't cost anyone their place, so it then tries again later.
 fn Volunteer.attend(edit self) {
-  turn = @turn_if_due() else return
-  standing = @use_turn(turn)
+  standing = @use_turn(@turn_if_due() else return) catch e {
+    if e is desk.Trouble(:no_drill(_)) { fail e }
+    if not tasks.is_canceled() { @wait_out("{e}") }
+    return
+  }
+
+  @trouble = none
   @tell(standing)
+}
+
+fn Volunteer.wait_out(edit self, trouble: Str) {
+  if replace(edit @trouble, copy trouble) != trouble {
+    Log.line(
+      "muster: you keep your place, but teams can't be assembled just now: {system.unquoted_line(trouble)}"
+    )
+  }
+
+  // A turn that fails may have rung this card, so without a pause it would be retried at once.
+  _ = tasks.sleep(tick)
+
+  // The team may have been published before the trouble began. If even reading fails, the next try
+  // will report it.
+  board = desk.inspect(@top) catch _ { return }
+  if @assignment_on(board) is some(posting) { @tell(:assigned(posting)) }
 }
 
 // Nobody is told when a process is killed or a call's time runs out. So if a whole tick has passed
