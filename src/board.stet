@@ -184,6 +184,15 @@ fn Board.can_succeed(self, village: Name, roster: Roster, assigned: Set<Name>) -
   true
 }
 
+// A call that has failed stays in its drawer until someone's next turn, and if every process has
+// been killed, that may be a long time.
+pub fn Board.without_failed_calls(self) -> Board {
+  assigned = members(@teams)
+  var calls = @calls
+  calls.retain((village, roster) => @can_succeed(village, roster, assigned))
+  Board { ..self, calls }
+}
+
 // The cards of the people who are neither called nor on a team.
 pub fn Board.free_cards(self) -> Map<Name, Card> {
   claim every name, card in result {

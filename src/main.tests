@@ -1,7 +1,8 @@
 // These tests run the real main, as several processes on one simulated machine.
+import sim
 import server/scenarios {
-  CommandResult, HostProcess, check_all_or_nothing, check_concurrent, remove_file, run_command,
-  set_disk_fault, start_command, wait, write_file,
+  CommandResult, HostProcess, check_all_or_nothing, check_concurrent, power_loss, remove_file,
+  run_command, set_disk_fault, start_command, wait, write_file,
 }
 
 fn with_drill(scene: fn()) {
@@ -312,5 +313,81 @@ test "a check-in ends if its drill is removed" with scenarios {
     ann = arrive("ann medic")
     remove_file("drill/desk")
     expect ann.wait_for_exit(2s) == 1 and ann.stderr().contains("no drill")
+  })
+}
+
+test "a call isn't shown once its members are gone, though nobody is left to withdraw it"
+    with scenarios {
+  with_drill(() => {
+    succeed("need teknaf medic")
+    arrive("ann medic").signal(:kill)
+    expect listed("Calls") == "" and listed("Villages") == "teknaf, urgency 0: medic"
+  })
+}
+
+// Whichever two of these form the first team, the other two can form the second.
+const crowd: List<Text> = ["ann medic boat", "bob medic", "cy boat", "di medic boat"]
+
+fn start_crowd() -> List<HostProcess> {
+  crowd.map(person => start_command("drill check-in {person} --yes"))
+}
+
+test "whatever fails as a crowd arrives, teams are whole, separate and lasting" with scenarios {
+  set_time_limit(300s)
+  with_drill(() => {
+    succeed("need amtali medic boat")
+    succeed("need teknaf medic boat")
+    processes = simulate(() => {
+      started = start_crowd()
+      wait(1s)
+      started
+    })
+
+    // What anyone was told has to outlast a power cut.
+    power_loss()
+    published = listed("Teams")
+    for process in processes {
+      if last_line(process).strip_prefix("Go to ") is some(told) {
+        (village, _) = told.cut(' ')
+        (_, some(team)) = told.cut_text("Your team: ") else panic("it lists the team")
+        expect published.contains("{village}: {team.trim_suffix(".")}")
+      }
+    }
+
+    // Everyone comes back, and those who aren't on a team yet make up what's missing.
+    _ = start_crowd()
+    wait(3s)
+    teams = listed("Teams")
+    expect teams.contains(published)
+    expect teams.count("(medic), ") == 2 and teams.count("(boat)") == 2
+    expect ["ann", "bob (medic)", "cy (boat)", "di"].all(member => teams.count(" {member}") == 1)
+  })
+}
+
+test "whichever processes are killed, the others finish without them or keep waiting"
+    with scenarios {
+  set_time_limit(300s)
+  with_drill(() => {
+    succeed("need teknaf medic boat")
+    ann = arrive("ann medic --yes")
+
+    // A pause can outlast `simulate`, so it has to be shorter than the wait that follows.
+    sim.set_max_delay(500ms)
+    boats = simulate(only: [:process_crash], () => {
+      started = ["bob", "cy"].map(name => start_command("drill check-in {name} boat --yes"))
+      wait(1s)
+      started
+    })
+
+    wait(2s)
+    everyone = boats + [ann]
+    waiting = listed("Volunteers").count(":")
+    expect listed("Calls") == "" and everyone.count(one => one.exit_code() is none) == waiting
+    if listed("Teams") == "" {
+      expect ann.exit_code() == 137 or boats.all(boat => boat.exit_code() == 137)
+      expect everyone.all(one => one.exit_code() is none or one.exit_code() == 137)
+    } else {
+      expect listed("Teams") is "teknaf: ann (medic), bob (boat)" | "teknaf: ann (medic), cy (boat)"
+    }
   })
 }

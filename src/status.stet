@@ -2,7 +2,8 @@
 import ./board { Board }
 import ./records { Roster }
 
-pub fn report(board: Board) -> Text {
+pub fn report(found: Board) -> Text {
+  board = found.without_failed_calls()
   teams = board.teams.map((village, roster) => "{village}: {lineup(roster)}")
   calls = board.calls.map((village, roster) => "{roster.call} for {village}: {answers(roster)}")
   villages = board.waiting_villages().map(village => {
