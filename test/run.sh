@@ -1,7 +1,75 @@
 #!/bin/sh
-# Runs the built program, $PROGRAM, in an empty folder.
+# Takes the built program, $PROGRAM, through one drill with real locks and signals. It runs in an
+# empty folder.
 set -eu
+
+started=""
+trap 'kill -KILL $started 2> /dev/null || true' EXIT
+
+# Starts a check-in, whose input is the pipe NAME.in and whose output is NAME.out.
+check_in() {
+  mkfifo "$1.in"
+  : > "$1.out"
+  "$PROGRAM" drill check-in "$@" <> "$1.in" >> "$1.out" 2>&1 &
+  started="$started $!"
+  await "$1" 'is checked in'
+}
+
+await() {
+  for _ in $(seq 600); do
+    if grep -qF -- "$2" "$1.out"; then return; fi
+    sleep 0.05
+  done
+  echo "$1 never printed '$2': $(cat "$1.out")"
+  exit 1
+}
+
+expect_exit() {
+  code=0
+  wait "$1" || code=$?
+  [ "$code" = "$2" ] || { echo "expected exit code $2, but got $code"; exit 1; }
+}
 
 "$PROGRAM" drill open
 "$PROGRAM" drill need Kalapara medic boat --urgency 3
-"$PROGRAM" drill status | grep -qF 'kalapara, urgency 3: medic, boat'
+check_in ann medic boat; ann=$!
+
+# The card's lock is an ordinary flock, which other programs can see.
+if flock --nonblock --shared drill/cards/ann.json true; then echo "the card isn't locked"; exit 1; fi
+
+# Ann shifts to the boat to make room for Bob, who is then killed.
+check_in bob medic; bob=$!
+await ann 'Call 1: kalapara needs you as boat.'
+echo 'yes 1' > ann.in
+await ann "You've accepted."
+kill -KILL "$bob"
+await ann 'Call 1 fell through. You still have place 1.'
+
+check_in cy boat; cy=$!
+await ann 'Call 2: kalapara needs you as medic.'
+kill -TERM "$cy"
+expect_exit "$cy" 143
+await ann 'Call 2 fell through. You still have place 1.'
+
+check_in di boat --yes; di=$!
+await ann 'Call 3:'
+echo 'yes 3' > ann.in
+expect_exit "$ann" 0
+expect_exit "$di" 0
+await di 'Go to kalapara as boat. Your team: ann (medic), di (boat).'
+
+# Eve doesn't answer.
+check_in eve radio; eve=$!
+"$PROGRAM" drill need Teknaf radio --answer-within 1s
+expect_exit "$eve" 3
+
+"$PROGRAM" drill status > status
+diff - status <<END
+Teams:
+  kalapara: ann (medic), di (boat)
+Calls: none
+Villages waiting:
+  teknaf, urgency 0: radio
+Volunteers waiting: none
+END
+started=""
