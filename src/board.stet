@@ -188,8 +188,11 @@ fn Board.can_succeed(self, village: Name, roster: Roster, assigned: Set<Name>) -
 // been killed, that may be a long time.
 pub fn Board.without_failed_calls(self) -> Board {
   assigned = members(@teams)
-  var calls = @calls
-  calls.retain((village, roster) => @can_succeed(village, roster, assigned))
+  var calls = Map<Name, Roster>()
+  for village, roster in @calls {
+    if @can_succeed(village, roster, assigned) { calls[village] = roster }
+  }
+
   Board { ..self, calls }
 }
 

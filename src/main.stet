@@ -20,6 +20,7 @@ claim before desk.Desk.publish(_, village) {
 
 claim never uses io.rename_new except [desk.Desk.publish]
 
+// There's one place where a call is accepted, and its own claim says for whom.
 claim never uses records.Roster.accepted_by except [volunteer.Volunteer.use_turn]
 
 // A card is removed only if its process has ended, or its volunteer missed a call.

@@ -120,8 +120,8 @@ fn Volunteer.leave(self) -> Standing {
   :left
 }
 
-// Takes a turn if there's a reason to, and tells the volunteer what has changed.
-// A full disk or a damaged file mustn't cost anyone their place, so it then tries again later.
+// Takes a turn if there's a reason to, and tells the volunteer what has changed. A full disk or a
+// damaged file doesn't end the check-in, which tries again later.
 fn Volunteer.attend(edit self) {
   standing = @use_turn(@turn_if_due() else return) catch e {
     if e is desk.Trouble(:no_drill(_)) { fail e }
@@ -135,9 +135,8 @@ fn Volunteer.attend(edit self) {
 
 fn Volunteer.wait_out(edit self, trouble: Str) {
   if replace(edit @trouble, copy trouble) != trouble {
-    Log.line(
-      "muster: you keep your place, but teams can't be assembled just now: {system.unquoted_line(trouble)}"
-    )
+    reason = system.unquoted_line(trouble)
+    Log.line("muster: you keep your place, but teams can't be assembled just now: {reason}")
   }
 
   // A turn that fails may have rung this card, so without a pause it would be retried at once.
