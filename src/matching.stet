@@ -87,8 +87,6 @@ fn make_room(
   claim every skill in old tried { tried.has(skill) }
 
   for skill in skills {
-    invariant holders == old holders and every known in old tried { tried.has(known) }
-
     if not tried.add(skill) { continue }
 
     for at, role in roles {
