@@ -19,3 +19,30 @@
    whenever the power fails.
 5. If an assembly fails, the others are waiting again in their original places.
 6. If the people who are waiting can make up a team, one is called, and the most urgent comes first.
+
+## Other rules
+- A name is the person. Names of volunteers, villages and skills are compared, and shown, in lower
+  case and with single spaces. Each is a file's name, so it has at most 200 bytes, no slash, no
+  control character and no leading dot.
+- Any word is a skill, so a misspelled one just never matches.
+- A village has one request and gets one team. A second team needs another name.
+- Urgency is 0 unless it's given. Of two equally urgent villages, the one that asked first is served
+  first. Several villages can have calls open at once, for different people.
+- A skill's rarity is the number of free volunteers who have it, less the roles that waiting villages
+  want it for. People are compared by their rarest skill, then by their next rarest, and someone with
+  no further skill is sent before someone with one.
+- A yes has to name its call, and counts for no other. When a call fails, those who had accepted are
+  asked again for the next.
+- A yes counts from when it's saved. If a full disk or a damaged file holds it up until the call's
+  time has run out, the volunteer has missed the call. Apart from that, such trouble costs nobody
+  their place: check-ins report it once and keep trying.
+- The time to answer goes by the wall clock, and is at least a second.
+- A name that's checked in already, or on a team, can't check in. The refusal names the team and the
+  role, which is how someone whose terminal died finds out.
+- Someone who leaves after their team was published is still on it, and is told so.
+- A place lasts as long as its process. After a power cut, requests and teams remain, and everyone
+  who was waiting checks in again.
+- Ctrl-Z is ignored. A process that's stopped by SIGSTOP during its turn holds up the drill until
+  it's continued or killed.
+- Everyone who takes part has to be able to write the drill's folder and files, and is trusted with
+  them.
