@@ -7,6 +7,17 @@ pub type Candidates = Map<Name, List<Name>>
 // Who holds each role so far.
 type Holders = List<Name?>
 
+// A different, qualified person for each role.
+pub spec fn is_team(roles: [Name], candidates: Candidates, people: [Name]) -> Bool {
+  people.size == roles.size
+    and (every at in 0..people.size {
+      candidates.get(people[at]) is some(skills) and skills.has(roles[at])
+    })
+    and (every at in 0..people.size {
+      every other in 0..at { people[at] != people[other] }
+    })
+}
+
 spec fn is_lineup(roles: [Name], candidates: Candidates, holders: [Name?]) -> Bool {
   holders.size == roles.size
     and (every at in 0..holders.size {
@@ -21,34 +32,98 @@ spec fn is_lineup(roles: [Name], candidates: Candidates, holders: [Name?]) -> Bo
     })
 }
 
+spec fn has_only(candidates: Candidates, name: Name, allowed: [Name]) -> Bool {
+  candidates.get(name) is some(skills) and every skill in skills { allowed.has(skill) }
+}
+
+// Each role that needs one of the `full` skills is held by someone who has no other kind. So those
+// holders can only trade places, which makes room for nobody.
+spec fn are_full(roles: [Name], candidates: Candidates, holders: [Name?], full: [Name]) -> Bool {
+  holders.size == roles.size and every at in 0..roles.size {
+    if full.has(roles[at]) {
+      holders[at] is some(name) and has_only(candidates, name, full)
+    }
+  }
+}
+
+// If everyone who was left out has only full skills, no arrangement could fill a vacant role.
+proof fn vacancy_is_final(
+  roles: [Name],
+  candidates: Candidates,
+  holders: [Name?],
+  full: [Name],
+  people: [Name],
+) {
+  require is_lineup(roles, candidates, holders), are_full(roles, candidates, holders, full)
+  require every name, _ in candidates { holders.has(name) or has_only(candidates, name, full) }
+  require is_team(roles, candidates, people)
+  claim not holders.has(none)
+
+  // Keep the holders of the full roles, and take the rest from the team. These are all different
+  // people, and all holders, so there are as many holders as roles.
+  mixed = range_list(0, roles.size)
+    .map(at => if full.has(roles[at]) { holders[at] } else { some(people[at]) })
+  prove every at in 0..roles.size { mixed[at] is not none and holders.has(mixed[at]) }
+  prove every at in 0..roles.size {
+    every other in 0..at { mixed[at] != mixed[other] }
+  }
+
+  pigeonhole(mixed, holder => holder, holders)
+}
+
+proof fn team_needs_enough(roles: [Name], candidates: Candidates, people: [Name]) {
+  require is_team(roles, candidates, people)
+  claim roles.size <= candidates.size
+
+  pigeonhole(people, name => name, candidates.keys())
+}
+
 // Returns a different person for each role, or none if there's no way to cover them all.
 //
 // People are taken in order, and each is kept if there's room for them beside those who were kept
 // already. So someone is passed over only if the team has no use for them, however it's arranged.
 pub fn fill(roles: [Name], candidates: Candidates) -> List<Name>? {
-  claim if result is some(people) {
-    people.size == roles.size
-      and (every at in 0..people.size {
-        candidates.get(people[at]) is some(skills) and skills.has(roles[at])
-      })
-      and (every at in 0..people.size {
-        every other in 0..at { people[at] != people[other] }
-      })
+  claim if result is some(people) { is_team(roles, candidates, people) }
+  claim if result is none {
+    every people: List<Name> { not is_team(roles, candidates, people) }
+  }
+
+  prove every people: List<Name> {
+    if is_team(roles, candidates, people) { roles.size <= candidates.size }
+  } by {
+    team_needs_enough(roles, candidates, people)
   }
 
   if candidates.size < roles.size { return none }
 
   var holders: Holders = List.filled(roles.size, none), tried = Set<Name>()
+  spec var full = List<Name>()
   for name, skills in candidates {
     invariant is_lineup(roles, candidates, holders)
     invariant every at in 0..holders.size {
       if holders[at] is some(holder) { not _rest.has(holder) }
     }
 
+    invariant are_full(roles, candidates, holders, full)
+    invariant every skill in tried { full.has(skill) }
+    invariant every seen, _ in candidates {
+      _rest.has(seen) or holders.has(seen) or has_only(candidates, seen, full)
+    }
+
     // A search that fails moves nobody, so the skills that it tried needn't be tried again.
-    vacant = make_room(roles, candidates, skills, edit holders, edit tried) else continue
+    vacant = make_room(roles, candidates, skills, edit holders, edit tried, proof_only(full)) else {
+      spec full += tried.keys()
+      continue
+    }
+
     holders[vacant] = name
     tried = Set()
+  }
+
+  prove every team: List<Name> {
+    if is_team(roles, candidates, team) { not holders.has(none) }
+  } by {
+    vacancy_is_final(roles, candidates, holders, full, team)
   }
 
   var people = List<Name>()
@@ -61,6 +136,26 @@ pub fn fill(roles: [Name], candidates: Candidates) -> List<Name>? {
   people
 }
 
+spec fn was_tried(candidates: Candidates, holder: Name?, tried: Set<Name>) -> Bool {
+  holder is some(name)
+    and candidates.get(name) is some(skills)
+    and every skill in skills { tried.has(skill) }
+}
+
+spec fn is_searched(
+  roles: [Name],
+  candidates: Candidates,
+  holders: [Name?],
+  before: Set<Name>,
+  tried: Set<Name>,
+) -> Bool {
+  holders.size == roles.size and every at in 0..roles.size {
+    if tried.has(roles[at]) and not before.has(roles[at]) {
+      was_tried(candidates, holders[at], tried)
+    }
+  }
+}
+
 // Returns a vacant role for someone who has these skills. If there's none, it vacates one by moving
 // its holder to another role, whose holder may have to move in turn.
 fn make_room(
@@ -69,8 +164,10 @@ fn make_room(
   skills: [Name],
   edit holders: Holders,
   edit tried: Set<Name>,
+  full: ProofOnly<List<Name>>,
 ) -> Size? {
   proved require is_lineup(roles, candidates, holders)
+  proved require are_full(roles, candidates, holders, full)
   claim is_lineup(roles, candidates, holders)
   claim if result is some(vacant) {
     vacant < roles.size and holders[vacant] is none and skills.has(roles[vacant])
@@ -86,21 +183,55 @@ fn make_room(
   claim if result is some(vacant) { not (old tried).has(roles[vacant]) }
   claim every skill in old tried { tried.has(skill) }
 
-  for skill in skills {
+  // Nobody loses their role, and the full roles are left as they are.
+  claim every holder in old holders { holders.has(holder) }
+  claim every at in 0..roles.size {
+    if full.has(roles[at]) { holders[at] == (old holders)[at] }
+  }
+
+  claim if result is not none {
+    any skill in skills { not full.has(skill) }
+  }
+
+  // A search that fails has tried each of these skills, and those of each holder that it met.
+  claim if result is none {
+    (every skill in skills { tried.has(skill) })
+      and is_searched(roles, candidates, holders, old tried, tried)
+  }
+
+  for done, skill in skills {
+    invariant holders == old holders
+    invariant every known in old tried { tried.has(known) }
+    invariant every known in skills[..done] { tried.has(known) }
+    invariant is_searched(roles, candidates, holders, old tried, tried)
+
+    spec before = tried
     if not tried.add(skill) { continue }
 
     for at, role in roles {
+      invariant every other in 0..at {
+        if roles[other] == skill { holders[other] is not none }
+      }
+
       if role == skill and holders[at] is none { return at }
     }
 
     for at, role in roles {
       invariant holders == old holders and tried.has(skill)
-      invariant every known in old tried { tried.has(known) }
+      invariant every known in before { tried.has(known) }
+      invariant every other in 0..roles.size {
+        if tried.has(roles[other])
+            and not (old tried).has(roles[other])
+            and (roles[other] != skill or other < at) {
+          was_tried(candidates, holders[other], tried)
+        }
+      }
 
       if role != skill { continue }
       holder = holders[at] else continue
       holder_skills = candidates.get(holder) else panic("every holder is a candidate")
-      vacant = make_room(roles, candidates, holder_skills, edit holders, edit tried) else continue
+      vacant =
+        make_room(roles, candidates, holder_skills, edit holders, edit tried, full) else continue
       holders.swap(at, vacant)
       return at
     }
