@@ -81,11 +81,83 @@ pub spec fn may_discard(board: Board, name: Name, now: Moment) -> Bool {
   board.abandoned.has(name) or has_missed_call(board, name, now)
 }
 
+// Checked in, and neither called nor on a team.
+spec fn is_free(board: Board, name: Name) -> Bool {
+  board.cards.has(name) and not is_on_any(board.calls, name) and not is_on_any(board.teams, name)
+}
+
+spec fn is_waiting(board: Board, village: Name) -> Bool {
+  board.requests.has(village) and not board.calls.has(village) and not board.teams.has(village)
+}
+
+// A different, free and qualified person for each role.
+spec fn could_fill(board: Board, roles: [Name], people: [Name]) -> Bool {
+  people.size == roles.size
+    and (every at in 0..people.size {
+      is_free(board, people[at])
+        and board.cards.get(people[at]) is some(card)
+        and card.skills.has(roles[at])
+    })
+    and (every at in 0..people.size {
+      every other in 0..at { people[at] != people[other] }
+    })
+}
+
+spec fn can_be_called(board: Board, village: Name) -> Bool {
+  is_waiting(board, village)
+    and board.requests.get(village) is some(request)
+    and any people: List<Name> { could_fill(board, request.roles, people) }
+}
+
+// The first village is more urgent than the second, or is as urgent and asked earlier.
+spec fn outranks(board: Board, first: Name, second: Name) -> Bool {
+  board.requests.get(first) is some(one)
+    and board.requests.get(second) is some(other)
+    and (one.urgency > other.urgency
+      or (one.urgency == other.urgency and one.number < other.number))
+}
+
+// The call could still succeed, and is waiting for an answer that isn't late yet.
+spec fn is_open(board: Board, village: Name, roster: Roster, now: Moment) -> Bool {
+  is_sound(board, village, roster)
+    and (any seat in roster.seats { not seat.has_accepted })
+    and board.requests.get(village) is some(request)
+    and now - roster.called_at <= request.answer_within_ms
+}
+
+// Nobody is kept from a team by a call that has failed.
+spec fn are_calls_open(board: Board, now: Moment) -> Bool {
+  every village, roster in board.calls { is_open(board, village, roster, now) }
+}
+
+// No step is due.
+pub spec fn is_settled(board: Board, now: Moment) -> Bool {
+  board.abandoned.is_empty()
+    and are_calls_open(board, now)
+    and every village, _ in board.requests { not can_be_called(board, village) }
+}
+
+// A new call is for qualified people who aren't spoken for, and accepts for none of them. It's for
+// the most urgent village that can be staffed, once those on failed calls are free again.
+pub spec fn may_call(board: Board, village: Name, roster: Roster, now: Moment) -> Bool {
+  not board.calls.has(village)
+    and is_sound(board, village, roster)
+    and (every seat in roster.seats {
+      not seat.has_accepted and not is_on_any(board.calls, seat.name)
+    })
+    and roster.call == board.counters.call + 1
+    and roster.called_at == now
+    and are_calls_open(board, now)
+    and every other, _ in board.requests {
+      if outranks(board, other, village) { not can_be_called(board, other) }
+    }
+}
+
 // Returns none when there's nothing to do until someone arrives, answers, leaves or is late.
 pub fn Board.next_step(self, now: Moment) -> Step? {
   claim if result is some(:publish(village)) { may_publish(self, village) }
   claim if result is some(:discard(volunteers)) {
-    every name in volunteers { may_discard(self, name, now) }
+    not volunteers.is_empty() and every name in volunteers { may_discard(self, name, now) }
   }
 
   // A call is never dropped while it could still succeed, and never left once it has.
@@ -97,17 +169,15 @@ pub fn Board.next_step(self, now: Moment) -> Step? {
     every village, _ in @calls { not may_publish(self, village) }
   }
 
-  // A new call is for qualified people who aren't spoken for, and accepts for none of them.
-  claim if result is some(:call(village, roster)) {
-    not @calls.has(village)
-      and is_sound(self, village, roster)
-      and every seat in roster.seats { not seat.has_accepted and not is_on_any(@calls, seat.name) }
-  }
+  claim if result is some(:call(village, roster)) { may_call(self, village, roster, now) }
+  claim if result is none { is_settled(self, now) }
 
   if not @abandoned.is_empty() { return :discard(@abandoned) }
 
   assigned = members(@teams)
   for village, roster in @calls {
+    invariant every seen, call in @calls { _rest.has(seen) or is_open(self, seen, call, now) }
+
     late = @late_members(village, now)
     if not late.is_empty() { return :discard(late) }
     if not @can_succeed(village, roster, assigned) { return :withdraw(village) }
@@ -118,8 +188,15 @@ pub fn Board.next_step(self, now: Moment) -> Step? {
   villages = @waiting_villages()
   wanted = villages.flat_map(village => copy @request_of(village).roles)
   candidates = sparing.rank(free, wanted)
-  for village in villages {
-    seats = seats_for(@request_of(village).roles, candidates, free) else continue
+  for at, village in villages {
+    invariant every passed in villages[..at] { not can_be_called(self, passed) }
+
+    roles = @request_of(village).roles
+    prove every people: List<Name> {
+      if could_fill(self, roles, people) { matching.is_team(roles, candidates, people) }
+    }
+
+    seats = seats_for(roles, candidates, free) else continue
     return :call(village, Roster { call: @counters.call + 1, called_at: now, seats })
   }
 
@@ -157,6 +234,9 @@ fn Board.is_overdue(self, village: Name, now: Moment) -> Bool {
 
 fn Board.late_members(self, village: Name, now: Moment) -> List<Name> {
   claim every name in result { has_missed_call(self, name, now) }
+  claim if result.is_empty() and @calls.get(village) is some(roster) and @is_overdue(village, now) {
+    every seat in roster.seats { seat.has_accepted or not is_qualified(self, seat) }
+  }
 
   roster = @calls.get(village) else return []
   if not @is_overdue(village, now) { return [] }
@@ -202,6 +282,8 @@ pub fn Board.free_cards(self) -> Map<Name, Card> {
     @cards.get(name) == card and not is_on_any(@calls, name) and not is_on_any(@teams, name)
   }
 
+  claim every name, _ in @cards { result.has(name) == is_free(self, name) }
+
   called = members(@calls)
   assigned = members(@teams)
   var free = @cards
@@ -212,6 +294,10 @@ pub fn Board.free_cards(self) -> Map<Name, Card> {
 // The villages that have neither a call nor a team: the most urgent first, and then the earliest.
 pub fn Board.waiting_villages(self) -> List<Name> {
   claim every village in result { not @calls.has(village) and not @teams.has(village) }
+  claim every village: Name { result.has(village) == is_waiting(self, village) }
+  claim every at in 0..result.size {
+    every later in at..result.size { not outranks(self, result[later], result[at]) }
+  }
 
   @requests.keys()
     .filter(village => not @calls.has(village) and not @teams.has(village))
@@ -239,6 +325,10 @@ fn seats_for(roles: [Name], candidates: matching.Candidates, free: Map<Name, Car
         and card.place == seats[at].place
         and card.skills.has(roles[at])
     }
+  }
+
+  claim if result is none {
+    every people: List<Name> { not matching.is_team(roles, candidates, people) }
   }
 
   people = try matching.fill(roles, candidates)

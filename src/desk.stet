@@ -10,7 +10,7 @@
 import io
 import json { Json }
 import system
-import ./board { Board }
+import ./board { Board, is_settled }
 import ./names { Name }
 import ./records { Card, Counters, Request, Roster }
 
@@ -103,6 +103,13 @@ fn is_locked(card: io.File) -> Bool {
 // Takes every step that's due, and returns the board as it then stands. It reads the files again
 // for each step, so it carries on just the same from wherever another process was killed.
 pub fn Desk.settle(self) -> Board {
+  claim if succeeds {
+    last Desk.load returned seen
+      and identical(seen, result)
+      and last Clock.now returned now
+      and is_settled(result, now)
+  }
+
   @lock.write_at(0, "{Clock.now().micros()}\n")
   loop {
     board = @load()

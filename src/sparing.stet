@@ -25,6 +25,7 @@ fn loss(card: Card, surplus: Map<Name, Int>) -> List<Int> {
 // has the roles of every village that's still waiting.
 pub fn rank(free: Map<Name, Card>, wanted: [Name]) -> Candidates {
   claim every name, skills in result { free.get(name) is some(card) and card.skills == skills }
+  claim every name, _ in free { result.has(name) }
 
   surplus = surplus_by_skill(free, wanted)
   order = free.map((name, card) => (loss(card, surplus), card.place, copy name)).sorted()
