@@ -16,7 +16,7 @@ import ./records { Card, Counters, Request, Roster }
 
 const suffix = ".json"
 
-type Drawer = requests | cards | calls | teams
+pub type Drawer = requests | cards | calls | teams
 
 pub type Trouble = no_drill(folder: Text) | damaged(file: Text, reason: Text)
 
@@ -39,12 +39,12 @@ pub fn create(top: Path) {
   for drawer in Drawer.all { io.make_folders("{top}/{drawer.name}") }
 
   // This comes last, since it's what makes the folder a drill.
-  _ = io.open_to_write("{top}/desk")
+  _ = io.open_to_write(lock_path(top))
 }
 
 // Fails with `busy` if someone else's turn outlasts `wait`.
 pub fn take_turn(top: Path, wait: Duration = forever) -> Desk {
-  lock = io.open_to_write("{top}/desk", create: false) catch io.Error { reason: :missing, .. } {
+  lock = io.open_to_write(lock_path(top), create: false) catch io.Error { reason: :missing, .. } {
     fail Trouble.no_drill("{top.display()}")
   }
 
@@ -54,7 +54,7 @@ pub fn take_turn(top: Path, wait: Duration = forever) -> Desk {
 
 // Reads the board between turns. It needs no permission to write.
 pub fn inspect(top: Path) -> Board {
-  lock = io.open("{top}/desk") catch io.Error { reason: :missing, .. } {
+  lock = io.open(lock_path(top)) catch io.Error { reason: :missing, .. } {
     fail Trouble.no_drill("{top.display()}")
   }
 
@@ -66,7 +66,7 @@ pub fn inspect(top: Path) -> Board {
 
 // This changes each time that anyone settles the drill. It can be read without a turn.
 pub fn read_stamp(top: Path) -> List<u8> {
-  io.read("{top}/desk") catch io.Error { reason: :missing, .. } {
+  io.read(lock_path(top)) catch io.Error { reason: :missing, .. } {
     fail Trouble.no_drill("{top.display()}")
   }
 }
@@ -162,6 +162,10 @@ fn Desk.discard(self, volunteers: [Name]) {
 }
 
 fn Desk.publish(self, village: Name) {
+  claim before io.rename_new(from, to, durable) {
+    is_file(from, :calls, village) and is_file(to, :teams, village) and durable
+  }
+
   io.rename_new(@path(:calls, village), @path(:teams, village))
 }
 
@@ -202,17 +206,36 @@ pub fn Desk.add_request(self, village: Name, request: Request) {
 pub fn Desk.remove_request(self, village: Name) { io.remove(@path(:requests, village)) }
 
 // A number is saved here before it's used, so a crash can skip one but can't repeat one.
-fn Desk.save_counters(self, counters: Counters) {
-  io.save("{@top}/counters.json", encode(counters))
-}
+fn Desk.save_counters(self, counters: Counters) { io.save(@counters_path(), encode(counters)) }
 
 fn Desk.read_counters(self) -> Counters {
-  path: Path = "{@top}/counters.json"
+  path = @counters_path()
   saved = io.read(path) catch io.Error { reason: :missing, .. } { return Counters {} }
   decode<Counters>(path, saved)
 }
 
 fn Desk.path(self, drawer: Drawer, name: Name) -> Path { "{@top}/{drawer.name}/{name}{suffix}" }
+
+fn Desk.counters_path(self) -> Path { "{@top}/counters.json" }
+
+fn lock_path(top: Path) -> Path { "{top}/desk" }
+
+// A proof can't read a path, so these go by how it was made.
+pub spec fn is_in(path: Path, drawer: Drawer) -> Bool {
+  last Desk.path(_, named, _) returned made and made == path and named == drawer
+}
+
+pub spec fn is_counters(path: Path) -> Bool {
+  last Desk.counters_path returned made and made == path
+}
+
+pub spec fn is_lock(path: Path) -> Bool { last lock_path returned made and made == path }
+
+spec fn is_file(path: Path, drawer: Drawer, name: Name) -> Bool {
+  any Desk.path(_, named, owner) returned made {
+    made == path and named == drawer and owner == name
+  }
+}
 
 // Leaves out the hidden files of saves that were cut short.
 fn Desk.names_in(self, drawer: Drawer) -> List<Name> {

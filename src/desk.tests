@@ -55,3 +55,15 @@ test "no team is published with a member who has gone, even one who accepted" {
   board = turn.settle()
   expect board.teams.is_empty() and board.free_cards().keys() == ["ann"]
 }
+
+test "each kind of file has its own place in the folder" {
+  turn = desk_with_request()
+  _ann = turn.add_card("ann", Card { place: 1, skills: ["medic"] })
+  _bob = turn.add_card("bob", Card { place: 2, skills: ["boat"] })
+  turn.accept_for_everyone()
+  expect io.list_names("drill") == ["calls", "cards", "counters.json", "desk", "requests", "teams"]
+  expect io.list_names("drill/requests") == ["kalapara.json"]
+  expect io.list_names("drill/cards") == ["ann.json", "bob.json"]
+  expect io.list_names("drill/calls") == ["kalapara.json"]
+  expect io.list_names("drill/teams").is_empty()
+}

@@ -13,12 +13,39 @@ import ./status
 import ./villages
 import ./volunteer
 
+// These are the only ways to change a file, whichever command is running.
+claim never uses files except [
+  files.read,
+  io.make_folders,
+  io.save,
+  io.remove,
+  io.rename_new,
+  io.create_new,
+  io.open_to_write,
+  io.sync,
+  io.File.lock,
+  io.File.unlock,
+  io.File.add,
+  io.File.write_at,
+]
+
+// A team's file is never saved over, removed, opened for writing or moved away.
+claim before io.save(path, _, _) {
+  desk.is_in(path, :requests) or desk.is_in(path, :calls) or desk.is_counters(path)
+}
+
+claim before io.remove(path, _) {
+  desk.is_in(path, :requests) or desk.is_in(path, :calls) or desk.is_in(path, :cards)
+}
+
+claim before io.create_new(path, _) { desk.is_in(path, :cards) }
+claim before io.open_to_write(path, _, _) { desk.is_in(path, :cards) or desk.is_lock(path) }
+claim never uses io.rename_new except [desk.Desk.publish]
+
 // A team is published only if the board that was just read allows it.
 claim before desk.Desk.publish(_, village) {
   last desk.Desk.load returned seen and board.may_publish(seen, village)
 }
-
-claim never uses io.rename_new except [desk.Desk.publish]
 
 // There's one place where a call is accepted, and its own claim says for whom.
 claim never uses records.Roster.accepted_by except [volunteer.Volunteer.use_turn]
