@@ -54,6 +54,8 @@ pub fn take_turn(top: Path, wait: Duration = forever) -> Desk {
 
 // Reads the board between turns. It needs no permission to write.
 pub fn inspect(top: Path) -> Board {
+  claim before Desk.load(_) { Desk.secure_teams returned _ }
+
   lock = io.open(lock_path(top)) catch io.Error { reason: :missing, .. } {
     fail Trouble.no_drill("{top.display()}")
   }
@@ -175,7 +177,16 @@ pub fn Desk.save_call(self, village: Name, roster: Roster) {
 
 // Whoever published a team may have been killed before the rename reached the disk, so call this
 // before telling anyone about one.
-pub fn Desk.secure_teams(self) { io.sync("{@top}/teams") }
+pub fn Desk.secure_teams(self) {
+  claim if succeeds { io.sync returned _ }
+
+  io.sync("{@top}/teams")
+}
+
+// The teams have been synced since the latest turn began.
+pub spec fn are_teams_secure() -> Bool {
+  after take_turn(_, _) returned _ { Desk.secure_teams returned _ }
+}
 
 // A volunteer is checked in for as long as their process keeps this.
 pub type HeldCard { pub readonly path: Path, file: io.File }

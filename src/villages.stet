@@ -1,5 +1,6 @@
 // A village asks for a team, or takes its request back.
-import ./desk
+import ./board { Board }
+import ./desk { Desk }
 import ./names { Name }
 import ./records { Request, Skills }
 
@@ -16,9 +17,11 @@ pub Refusal is Shown {
 }
 
 pub fn ask(top: Path, village: Name, roles: Skills, urgency: Size, answer_within: Duration) {
+  claim if fails Refusal.has_team(_) { desk.are_teams_secure() }
+
   turn = desk.take_turn(top)
   board = turn.load()
-  if board.teams.has(village) { fail Refusal.has_team(village) }
+  refuse_if_staffed(turn, board, village)
   if board.requests.has(village) { fail Refusal.has_asked(village) }
 
   number = board.counters.request + 1
@@ -27,11 +30,20 @@ pub fn ask(top: Path, village: Name, roles: Skills, urgency: Size, answer_within
 }
 
 pub fn cancel(top: Path, village: Name) {
+  claim if fails Refusal.has_team(_) { desk.are_teams_secure() }
+
   turn = desk.take_turn(top)
   board = turn.load()
-  if board.teams.has(village) { fail Refusal.has_team(village) }
+  refuse_if_staffed(turn, board, village)
   if not board.requests.has(village) { fail Refusal.has_not_asked(village) }
 
   turn.remove_request(village)
   turn.finish()
+}
+
+fn refuse_if_staffed(turn: Desk, board: Board, village: Name) {
+  if board.teams.has(village) {
+    turn.secure_teams()
+    fail Refusal.has_team(village)
+  }
 }

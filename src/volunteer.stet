@@ -49,6 +49,11 @@ type Volunteer {
 // Returns the exit code: 0 on a team, and 3 if checked out without one. If it's canceled, as by
 // Ctrl-C, the volunteer leaves.
 pub fn serve(top: Path, name: Name, skills: Skills, accepts_any: Bool) -> u8 {
+  // Nobody is told of a team that a power cut could take back.
+  claim before Volunteer.tell(_, standing) {
+    if standing is :assigned(_) { desk.are_teams_secure() }
+  }
+
   var volunteer = check_in(top, name, skills, accepts_any)
   var keyboard = Keyboard.new(is_used: not accepts_any)
   bell = Bell.on(volunteer.card.path)
@@ -76,6 +81,8 @@ fn Standing.exit_code(self) -> u8? {
 }
 
 fn check_in(top: Path, name: Name, skills: Skills, accepts_any: Bool) -> Volunteer {
+  claim if fails Refusal.is_assigned(_, _, _) { desk.are_teams_secure() }
+
   turn = desk.take_turn(top)
   board = turn.settle()
   if posting_in(board.teams, name) is some(posting) {

@@ -1,0 +1,24 @@
+import io
+import json
+import system { FakeDisk }
+import ./records { Roster, Seat }
+
+with Fs, Disk, FileInfo, FileControl = FakeDisk.new()
+
+test "a village that's told it has its team still has it after a power cut" {
+  desk.create("drill")
+  ask("drill", "teknaf", ["medic"], 0, 1m)
+  seats: List<Seat> = [Seat { role: "medic", name: "ann", place: 1, has_accepted: true }]
+  io.save("drill/calls/teknaf.json", json.encode(Roster { call: 1, called_at: Clock.now(), seats }))
+
+  // The process that published it was killed before the rename reached the disk.
+  io.rename_new("drill/calls/teknaf.json", "drill/teams/teknaf.json", durable: false)
+  if each(true, false) {
+    expect ask("drill", "teknaf", ["boat"], 0, 1m) fails Refusal.has_team(_)
+  } else {
+    expect cancel("drill", "teknaf") fails Refusal.has_team(_)
+  }
+
+  Disk.restart(each(0..10))
+  expect desk.inspect("drill").teams.has("teknaf")
+}
