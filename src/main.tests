@@ -227,6 +227,17 @@ test "canceling a request sends everyone who was called back to their places" wi
   })
 }
 
+test "a new request doesn't inherit the call of one that was canceled" with scenarios {
+  with_call((ann, _) => {
+    // This is what a `cancel` leaves if it's killed before it can withdraw the call.
+    remove_file("drill/requests/kalapara.json")
+    succeed("need kalapara medic boat --answer-within 3s")
+    expect listed("Calls") == "2 for kalapara: ann (medic, asked), bob (boat, asked)"
+    wait(1s)
+    expect last_line(ann) == `Type "yes 2" within 3s to accept, or "no" to check out.`
+  })
+}
+
 test "a yes counts only for the call that it names, and only once that's been shown"
     with scenarios {
   with_call((ann, bob) => {

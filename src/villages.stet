@@ -19,8 +19,13 @@ pub Refusal is Shown {
 pub fn ask(top: Path, village: Name, roles: Skills, urgency: Size, answer_within: Duration) {
   claim if fails Refusal.has_team(_) { desk.are_teams_secure() }
 
+  // A request replaces no other, and doesn't take over the call of one that was canceled.
+  claim before Desk.add_request(_, asking, _) {
+    last Desk.load returned seen and not seen.requests.has(asking) and not seen.calls.has(asking)
+  }
+
   turn = desk.take_turn(top)
-  board = turn.load()
+  board = turn.settle()
   refuse_if_staffed(turn, board, village)
   if board.requests.has(village) { fail Refusal.has_asked(village) }
 
