@@ -81,6 +81,17 @@ pub spec fn may_discard(board: Board, name: Name, now: Moment) -> Bool {
   board.abandoned.has(name) or has_missed_call(board, name, now)
 }
 
+pub spec fn may_withdraw(board: Board, village: Name) -> Bool {
+  board.calls.get(village) is some(roster) and not is_sound(board, village, roster)
+}
+
+// Whoever checks in has no card and no team, and gets a place behind all that were given out.
+pub spec fn may_check_in(board: Board, name: Name, card: Card) -> Bool {
+  not board.cards.has(name)
+    and not is_on_any(board.teams, name)
+    and card.place > board.counters.place
+}
+
 // Checked in, and neither called nor on a team.
 spec fn is_free(board: Board, name: Name) -> Bool {
   board.cards.has(name) and not is_on_any(board.calls, name) and not is_on_any(board.teams, name)
@@ -161,10 +172,7 @@ pub fn Board.next_step(self, now: Moment) -> Step? {
   }
 
   // A call is never dropped while it could still succeed, and never left once it has.
-  claim if result is some(:withdraw(village)) {
-    @calls.get(village) is some(roster) and not is_sound(self, village, roster)
-  }
-
+  claim if result is some(:withdraw(village)) { may_withdraw(self, village) }
   claim if result is none {
     every village, _ in @calls { not may_publish(self, village) }
   }
@@ -342,6 +350,8 @@ fn seats_for(roles: [Name], candidates: matching.Candidates, free: Map<Name, Car
 pub data Posting { village: Name, roster: Roster, seat: Seat }
 
 pub fn posting_in(rosters: Map<Name, Roster>, name: Name) -> Posting? {
+  claim (result is not none) == is_on_any(rosters, name)
+
   for village, roster in rosters {
     if roster.seat_of(name) is some(seat) { return Posting { village, roster, seat } }
   }

@@ -112,16 +112,13 @@ pub fn Desk.settle(self) -> Board {
       and is_settled(result, now)
   }
 
-  @lock.write_at(0, "{Clock.now().micros()}\n")
+  @stamp()
   loop {
     board = @load()
     step = board.next_step(Clock.now()) else return board
     match step {
       :discard(volunteers) => @discard(volunteers)
-      :withdraw(village) => {
-        @ring(board.call_of(village))
-        io.remove(@path(:calls, village), durable: false)
-      }
+      :withdraw(village) => @withdraw(village, board.call_of(village))
       :publish(village) => {
         @ring(board.call_of(village))
         @publish(village)
@@ -133,6 +130,12 @@ pub fn Desk.settle(self) -> Board {
       }
     }
   }
+}
+
+fn Desk.stamp(self) {
+  claim never uses files except [io.File.write_at]
+
+  @lock.write_at(0, "{Clock.now().micros()}\n")
 }
 
 // Ends the turn of a process that has made its change and is about to exit. The change stands even
@@ -148,6 +151,8 @@ pub fn Desk.finish(take self) {
 // before the step that concerns them, so that a crash can't leave a step taken and its members
 // untold. They can't look until this turn is over.
 fn Desk.ring(self, roster: Roster) {
+  claim before io.File.add(_, added) { added == "\n".bytes }
+
   for seat in roster.seats {
     path = @path(:cards, seat.name)
     card = io.open_to_write(path, create: false) catch io.Error { reason: :missing, .. } {
@@ -161,6 +166,16 @@ fn Desk.ring(self, roster: Roster) {
 // These removals aren't synced. After a power cut no card is locked, so they're simply made again.
 fn Desk.discard(self, volunteers: [Name]) {
   for name in volunteers { io.remove(@path(:cards, name), durable: false) }
+}
+
+// The members are waiting again as soon as the call is gone, since their cards hold their places.
+fn Desk.withdraw(self, village: Name, roster: Roster) {
+  claim never uses files except [Desk.ring, io.remove]
+  claim before io.remove(path, _) { is_file(path, :calls, village) }
+  claim if succeeds { io.remove returned _ }
+
+  @ring(roster)
+  io.remove(@path(:calls, village), durable: false)
 }
 
 fn Desk.publish(self, village: Name) {
@@ -201,6 +216,9 @@ pub fn HeldCard.rings(self) -> Int? {
 pub fn HeldCard.release(self) { @file.unlock() }
 
 pub fn Desk.add_card(self, name: Name, card: Card) -> HeldCard {
+  claim before io.create_new(path, _) { is_file(path, :cards, name) }
+  claim never uses io.open_to_write
+
   @save_counters(Counters { ..@read_counters(), place: card.place })
   path = @path(:cards, name)
   file = io.create_new(path, none)

@@ -29,13 +29,22 @@ claim never uses files except [
   io.File.write_at,
 ]
 
-// A team's file is never saved over, removed, opened for writing or moved away.
+// A team's file is never saved over, removed, opened for writing or moved away. A card is never
+// saved over, and a call is removed only once it has failed.
 claim before io.save(path, _, _) {
   desk.is_in(path, :requests) or desk.is_in(path, :calls) or desk.is_counters(path)
 }
 
 claim before io.remove(path, _) {
-  desk.is_in(path, :requests) or desk.is_in(path, :calls) or desk.is_in(path, :cards)
+  last desk.Desk.load returned seen
+    and last desk.Desk.path(_, drawer, name) returned made
+    and made == path
+    and match drawer {
+      :teams => false
+      :requests => not seen.teams.has(name)
+      :calls => board.may_withdraw(seen, name)
+      :cards => last Clock.now returned now and board.may_discard(seen, name, now)
+    }
 }
 
 claim before io.create_new(path, _) { desk.is_in(path, :cards) }
@@ -49,6 +58,19 @@ claim before desk.Desk.publish(_, village) {
 
 // There's one place where a call is accepted, and its own claim says for whom.
 claim never uses records.Roster.accepted_by except [volunteer.Volunteer.use_turn]
+
+// A process writes one card, as it checks in. After that a card only gains blank lines, and stays
+// locked until its volunteer leaves.
+claim before desk.Desk.add_card(_, name, card) {
+  desk.Desk.add_card never called
+    and last desk.Desk.load returned seen
+    and board.may_check_in(seen, name, card)
+}
+
+claim never uses io.create_new except [desk.Desk.add_card]
+claim never uses io.File.add except [desk.Desk.add_card, desk.Desk.ring]
+claim never uses io.File.write_at except [desk.Desk.stamp]
+claim never uses io.File.unlock except [volunteer.Volunteer.leave]
 
 // A card is removed only if its process has ended, or its volunteer missed a call.
 claim before desk.Desk.discard(_, volunteers) {

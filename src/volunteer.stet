@@ -98,6 +98,8 @@ fn check_in(top: Path, name: Name, skills: Skills, accepts_any: Bool) -> Volunte
 }
 
 fn Volunteer.hear(edit self, answer: Answer) {
+  claim before Volunteer.leave(_) { answer == :leave }
+
   match answer {
     :accept(call) if call == @standing.call() => {
       @accepted_call = call
