@@ -164,6 +164,17 @@ pub spec fn may_call(board: Board, village: Name, roster: Roster, now: Moment) -
     }
 }
 
+// This is the village's call as it stood, except that this one person has now accepted.
+pub spec fn is_acceptance(board: Board, village: Name, roster: Roster, name: Name) -> Bool {
+  board.calls.get(village) is some(was)
+    and roster.call == was.call
+    and roster.called_at == was.called_at
+    and roster.seats.size == was.seats.size
+    and every at, seat in was.seats {
+      roster.seats[at] == if seat.name == name { Seat { ..seat, has_accepted: true } } else { seat }
+    }
+}
+
 // Returns none when there's nothing to do until someone arrives, answers, leaves or is late.
 pub fn Board.next_step(self, now: Moment) -> Step? {
   claim if result is some(:publish(village)) { may_publish(self, village) }
@@ -351,6 +362,11 @@ pub data Posting { village: Name, roster: Roster, seat: Seat }
 
 pub fn posting_in(rosters: Map<Name, Roster>, name: Name) -> Posting? {
   claim (result is not none) == is_on_any(rosters, name)
+  claim if result is some(posting) {
+    rosters.get(posting.village) == posting.roster
+      and posting.roster.seats.has(posting.seat)
+      and posting.seat.name == name
+  }
 
   for village, roster in rosters {
     if roster.seat_of(name) is some(seat) { return Posting { village, roster, seat } }

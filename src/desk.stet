@@ -10,7 +10,7 @@
 import io
 import json { Json }
 import system
-import ./board { Board, is_settled }
+import ./board { Board, is_settled, may_call }
 import ./names { Name }
 import ./records { Card, Counters, Request, Roster }
 
@@ -112,6 +112,12 @@ pub fn Desk.settle(self) -> Board {
       and is_settled(result, now)
   }
 
+  claim before Desk.save_call(_, village, roster) {
+    last Desk.load returned seen
+      and last Clock.now returned now
+      and may_call(seen, village, roster, now)
+  }
+
   @stamp()
   loop {
     board = @load()
@@ -187,6 +193,13 @@ fn Desk.publish(self, village: Name) {
 }
 
 pub fn Desk.save_call(self, village: Name, roster: Roster) {
+  claim before io.save(path, saved, _) {
+    is_file(path, :calls, village)
+      and last encode<Roster>(record) returned text
+      and record == roster
+      and saved == text.bytes
+  }
+
   io.save(@path(:calls, village), encode(roster))
 }
 
@@ -228,6 +241,8 @@ pub fn Desk.add_card(self, name: Name, card: Card) -> HeldCard {
 }
 
 pub fn Desk.add_request(self, village: Name, request: Request) {
+  claim before io.save(path, _, _) { is_counters(path) or is_in(path, :requests) }
+
   @save_counters(Counters { ..@read_counters(), request: request.number })
   io.save(@path(:requests, village), encode(request))
 }
@@ -235,7 +250,11 @@ pub fn Desk.add_request(self, village: Name, request: Request) {
 pub fn Desk.remove_request(self, village: Name) { io.remove(@path(:requests, village)) }
 
 // A number is saved here before it's used, so a crash can skip one but can't repeat one.
-fn Desk.save_counters(self, counters: Counters) { io.save(@counters_path(), encode(counters)) }
+fn Desk.save_counters(self, counters: Counters) {
+  claim before io.save(path, _, _) { is_counters(path) }
+
+  io.save(@counters_path(), encode(counters))
+}
 
 fn Desk.read_counters(self) -> Counters {
   path = @counters_path()

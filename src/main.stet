@@ -56,7 +56,15 @@ claim before desk.Desk.publish(_, village) {
   last desk.Desk.load returned seen and board.may_publish(seen, village)
 }
 
-// There's one place where a call is accepted, and its own claim says for whom.
+// A call's file is saved only to make the call or to accept it, and those two functions' own claims
+// say just what they may save.
+claim never uses io.save except [
+  desk.Desk.save_call,
+  desk.Desk.add_request,
+  desk.Desk.save_counters,
+]
+
+claim never uses desk.Desk.save_call except [desk.Desk.settle, volunteer.serve]
 claim never uses records.Roster.accepted_by except [volunteer.Volunteer.use_turn]
 
 // A process writes one card, as it checks in. After that a card only gains blank lines, and stays

@@ -3,7 +3,7 @@ import io
 import system
 import tasks
 import ./bell { Bell }
-import ./board { Board, Posting, posting_in }
+import ./board { Board, Posting, is_acceptance, may_call, posting_in }
 import ./desk { Desk, HeldCard }
 import ./keyboard { Answer, Keyboard }
 import ./names { Name }
@@ -46,9 +46,21 @@ type Volunteer {
   trouble: Text? = none,          // what was last reported, while turns are failing
 }
 
+spec fn has_said_yes(call: Size) -> Bool {
+  any Keyboard.read(_) returned answers { answers.has(:accept(call)) }
+}
+
 // Returns the exit code: 0 on a team, and 3 if checked out without one. If it's canceled, as by
 // Ctrl-C, the volunteer leaves.
 pub fn serve(top: Path, name: Name, skills: Skills, accepts_any: Bool) -> u8 {
+  // Apart from making a new call, a process changes one only to add its own volunteer's yes.
+  claim before Desk.save_call(_, village, roster) {
+    last Desk.load returned seen
+      and ((last Clock.now returned now and may_call(seen, village, roster, now))
+        or (is_acceptance(seen, village, roster, name)
+          and (accepts_any or has_said_yes(roster.call))))
+  }
+
   // Nobody is told of a team that a power cut could take back.
   claim before Volunteer.tell(_, standing) {
     if standing is :assigned(_) { desk.are_teams_secure() }
@@ -59,6 +71,9 @@ pub fn serve(top: Path, name: Name, skills: Skills, accepts_any: Bool) -> u8 {
   bell = Bell.on(volunteer.card.path)
   Console.print("{name} is checked in at place {volunteer.place}, and waiting for a team.")
   loop {
+    invariant volunteer.name == name and volunteer.accepts_any == accepts_any
+    invariant if volunteer.accepted_call is some(call) { has_said_yes(call) }
+
     volunteer.attend()
     if volunteer.standing.exit_code() is some(code) { return code }
 
@@ -66,6 +81,9 @@ pub fn serve(top: Path, name: Name, skills: Skills, accepts_any: Bool) -> u8 {
       tasks.limit_waits(tick, () => tasks.race(() => keyboard.read(), () => bell.wait())).0
     if tasks.is_canceled() { answers = [:leave] }
     for answer in answers {
+      invariant volunteer.name == name and volunteer.accepts_any == accepts_any
+      invariant if volunteer.accepted_call is some(call) { has_said_yes(call) }
+
       volunteer.hear(answer)
       if volunteer.standing.exit_code() is some(code) { return code }
     }
@@ -180,6 +198,10 @@ fn Volunteer.use_turn(edit self, take turn: Desk) -> Standing {
 
   var standing = @standing_on(turn.settle())
   while standing is :called(posting, _) and not posting.seat.has_accepted and @agrees_to(posting) {
+    invariant if standing is :called(held, _) {
+      last Desk.load returned seen and seen.calls.get(held.village) == held.roster
+    }
+
     turn.save_call(posting.village, posting.roster.accepted_by(@name))
     standing = @standing_on(turn.settle())
   }
