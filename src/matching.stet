@@ -18,6 +18,21 @@ pub spec fn is_team(roles: [Name], candidates: Candidates, people: [Name]) -> Bo
     })
 }
 
+pub spec fn is_ahead(candidates: Candidates, first: Name, second: Name) -> Bool {
+  candidates.keys().find(first) is some(one)
+    and candidates.keys().find(second) is some(other)
+    and one < other
+}
+
+// Whoever is left out, though they could do one of the roles, comes after the person who got it.
+pub spec fn passes_nobody_over(roles: [Name], candidates: Candidates, people: [Name]) -> Bool {
+  people.size == roles.size and every at in 0..roles.size {
+    every name, skills in candidates {
+      if skills.has(roles[at]) and not people.has(name) { is_ahead(candidates, people[at], name) }
+    }
+  }
+}
+
 spec fn is_lineup(roles: [Name], candidates: Candidates, holders: [Name?]) -> Bool {
   holders.size == roles.size
     and (every at in 0..holders.size {
@@ -84,6 +99,7 @@ proof fn team_needs_enough(roles: [Name], candidates: Candidates, people: [Name]
 // already. So someone is passed over only if the team has no use for them, however it's arranged.
 pub fn fill(roles: [Name], candidates: Candidates) -> List<Name>? {
   claim if result is some(people) { is_team(roles, candidates, people) }
+  claim if result is some(people) { passes_nobody_over(roles, candidates, people) }
   claim if result is none {
     every people: List<Name> { not is_team(roles, candidates, people) }
   }
@@ -108,6 +124,18 @@ pub fn fill(roles: [Name], candidates: Candidates) -> List<Name>? {
     invariant every skill in tried { full.has(skill) }
     invariant every seen, _ in candidates {
       _rest.has(seen) or holders.has(seen) or has_only(candidates, seen, full)
+    }
+
+    invariant every at in 0..roles.size {
+      every seen, known in candidates {
+        if known.has(roles[at]) and not _rest.has(seen) and not holders.has(seen) {
+          holders[at] is some(holder) and is_ahead(candidates, holder, seen)
+        }
+      }
+    }
+
+    prove every at in 0..roles.size {
+      if holders[at] is some(holder) { is_ahead(candidates, holder, name) }
     }
 
     // A search that fails moves nobody, so the skills that it tried needn't be tried again.
