@@ -1,3 +1,5 @@
+import ./choosing { Choice, Few, Need, Waiting, spelled }
+
 const noon = Moment.from_seconds(1_800_000_000)
 
 fn name_list(words: Str) -> List<Name> { words.words().map(word => names.parse(word)) }
@@ -132,4 +134,69 @@ test "a call that couldn't make a proper team is withdrawn, though everyone has 
 
   board.calls["kalapara"] = roster
   expect board.next_step(noon) == :withdraw("kalapara")
+}
+
+type Urgency = Size where it <= 2
+
+// Everyone checks in, and then all the villages ask at once. A Board has no order to rely on, so
+// the latest are put first.
+fn settled_board(free: [Waiting], needs: [Need]) -> Board {
+  var board = Board {}
+  for person in reverse free {
+    skills = name_list(spelled(Set.of(person.skills).keys()))
+    board.cards[names.parse("{person.place}")] = Card { place: person.place, skills }
+  }
+
+  for number, need in reverse needs {
+    roles = name_list(spelled(need.roles))
+    board.requests[names.parse(need.village)] = Request {
+      number,
+      urgency: need.urgency,
+      roles,
+      answer_within_ms: 1m,
+    }
+  }
+
+  board.settle()
+  board
+}
+
+fn in_line(people: [Few]) -> List<Waiting> {
+  List.filled_by(people.size, at => Waiting { place: at + 1, skills: people[at] })
+}
+
+fn in_order(asked: [(Urgency, Few)]) -> List<Need> {
+  List.filled_by(asked.size, at => Need {
+    village: "{9 - at}",
+    urgency: asked[at].0,
+    roles: asked[at].1,
+  })
+}
+
+test "the villages and people that are called are those that the model calls" (
+  people: [Few; 7],
+  asked: [(Urgency, Few); 3],
+) {
+  free = in_line(people[..each(3, 5, 7)])
+  needs = in_order(asked)
+  calls = settled_board(free, needs).calls.map((village, roster) => {
+    Choice { village, places: roster.seats.map(seat => Int(seat.place)).sorted() }
+  })
+
+  expect calls == choosing.expected_calls(free, needs)
+}
+
+test "nobody is sent in place of someone who has fewer skills to lose, or the same and came first" (
+  people: [Few; 7],
+  asked: [(Urgency, Few); 2],
+) {
+  board = settled_board(in_line(people), in_order(asked))
+  for seat in board.calls.values().flat_map(roster => copy roster.seats) {
+    sent = board.cards.get(seat.name) else panic("a stranger was called")
+    for _, left in board.free_cards() {
+      if left.skills.has(seat.role) and left.skills.all(skill => sent.skills.has(skill)) {
+        expect left.skills.size == sent.skills.size and left.place > sent.place
+      }
+    }
+  }
 }
