@@ -1,28 +1,35 @@
 // Plays random drills on the real program, and checks the rules after each event against a record
 // of what each person really did.
 import json
-import server/scenarios { HostProcess, read_file, run_command, start_command, wait }
+import server/scenarios { HostProcess, move_clock, read_file, run_command, start_command, wait }
+import ./choosing { Choice, Few, Skill, Waiting, spelled }
 import ./main as program
 import ./records { Roster }
 
 type Person = ann | bob | cy | di | eve
 type Village = amtali | kalapara | teknaf
-type Skill = medic | boat | radio
-type Few = List<Skill> where 1 <= it.size <= 3
 
 type Event =
-  | arrive(Person, Few)
+  | arrive(Person, Few, accepts_any: Bool)
   | accept(Person)
   | all_accept
   | decline(Person)
   | kill(Person)
-  | need(Village, Few, is_urgent: Bool)
+  | need(Village, Few, is_urgent: Bool, is_patient: Bool)
   | cancel(Village)
+  | hour_passes
 
 type Events = List<Event> where it.size <= 25
 
-data Present { process: HostProcess, place: Int, skills: List<Skill>, said_yes_to: Int? = none }
-data Need { roles: List<Skill>, is_urgent: Bool }
+data Present {
+  process: HostProcess,
+  place: Int,
+  skills: List<Skill>,
+  accepts_any: Bool,
+  said_yes_to: Int? = none,
+}
+
+data Need { roles: List<Skill>, urgency: Size, minutes_to_answer: Int }
 
 data Drill {
   present: Map<Person, Present> = Map(),
@@ -30,9 +37,11 @@ data Drill {
   needs: Map<Village, Need> = Map(),  // in the order that they were made
   calls: Map<Village, Roster> = Map(),
   teams: Map<Village, Roster> = Map(),
+  last_call: Int = 0,
+  minutes_left: Map<Int, Int> = Map(),  // by call
 }
 
-fn spelled(skills: [Skill]) -> Text { skills.map(skill => skill.name).join(" ") }
+fn Present.has_agreed(self, roster: Roster) -> Bool { @accepts_any or @said_yes_to == roster.call }
 
 fn people_in(roster: Roster) -> List<Person> {
   roster.seats.map(seat => Person.from_name(seat.name) else panic("a stranger was called"))
@@ -56,33 +65,62 @@ fn Drill.accept(edit self, person: Person) {
   member.process.type_text("yes {roster.call}\n")
 }
 
+// Checks out those who have let a call's time run out, and returns their processes.
+fn Drill.pass_hour(edit self) -> List<HostProcess> {
+  var late = List<HostProcess>()
+  for roster in @calls.values() {
+    edit left = @minutes_left.get(roster.call) else panic("each call was noted")
+    left -= 60
+    if left > 0 { continue }
+
+    for person in people_in(roster) {
+      member = copy @present.get(person) else panic("someone absent was called")
+      if not member.has_agreed(roster) {
+        late.push(member.process)
+        _ = @present.swap_remove(person)
+      }
+    }
+  }
+
+  late
+}
+
 fn Drill.play(edit self, event: Event) {
   match event {
-    :arrive(person, skills) => {
-      process = start_command("drill check-in {person.name} {spelled(skills)}")
+    :arrive(person, skills, accepts_any) => {
+      flag = if accepts_any { " --yes" } else { "" }
+      process = start_command("drill check-in {person.name} {spelled(skills)}{flag}")
       if @present.has(person) or people_on(@teams).has(person) {
         expect process.wait_for_exit(1s) == 1
       } else {
         @arrivals += 1
-        @present[person] = Present { process, place: @arrivals, skills }
+        @present[person] = Present { process, place: @arrivals, skills, accepts_any }
       }
     }
     :accept(person) => @accept(person)
     :all_accept => for person in Person.all { @accept(person) }
     :decline(person) => if @present.swap_remove(person) is some(gone) {
-      gone.process.type_text("no\n")
+      if gone.accepts_any { gone.process.signal(:int) } else { gone.process.type_text("no\n") }
+      expect gone.process.wait_for_exit(1s) == if gone.accepts_any { 130 } else { 3 }
     }
     :kill(person) => if @present.swap_remove(person) is some(gone) { gone.process.signal(:kill) }
-    :need(village, roles, is_urgent) => {
-      urgency = if is_urgent { 5 } else { 1 }
-      result = run_command("drill need {village.name} {spelled(roles)} --urgency {urgency}")
+    :need(village, roles, is_urgent, is_patient) => {
+      urgency: Size = if is_urgent { 5 } else { 1 }
+      minutes_to_answer = if is_patient { 90 } else { 30 }
+      options = "--urgency {urgency} --answer-within {minutes_to_answer}m"
+      result = run_command("drill need {village.name} {spelled(roles)} {options}")
       is_new = not @needs.has(village) and not @teams.has(village)
       expect (result.exit_code == 0) == is_new
-      if is_new { @needs[village] = Need { roles, is_urgent } }
+      if is_new { @needs[village] = Need { roles, urgency, minutes_to_answer } }
     }
     :cancel(village) => {
       expect (run_command("drill cancel {village.name}").exit_code == 0) == @needs.has(village)
       @needs.retain((other, _) => other != village)
+    }
+    :hour_passes => {
+      // The clock jumps, so that calls which were made seconds apart run out together.
+      move_clock(1h)
+      for process in @pass_hour() { expect process.wait_for_exit(2s) == 3 }
     }
   }
 
@@ -107,9 +145,50 @@ fn Drill.check_roster(self, village: Village, roster: Roster) -> Bool {
   members = people_in(roster).map(person => copy @present.get(person) else panic("a member left"))
   for at, member in members {
     expect member.skills.has(need.roles[at]) and member.place == roster.seats[at].place
+    expect roster.seats[at].has_accepted == member.has_agreed(roster)
   }
 
-  members.all(member => member.said_yes_to == roster.call)
+  members.all(member => member.has_agreed(roster))
+}
+
+// A call lasts for as long as its request and all of its members do. The people and villages that
+// are left over get just the calls that the model makes. Under --yes, a new one may be a team
+// already.
+fn Drill.check_choices(edit self, rosters: [(Village, Roster)]) {
+  var free = copy @present, needs = copy @needs
+  for village, call in @calls {
+    lasts = @needs.has(village) and people_in(call).all(person => @present.has(person))
+    expect rosters.any(((_, roster)) => roster.call == call.call) == lasts
+    if lasts {
+      free.retain((person, _) => not people_in(call).has(person))
+      needs.retain((other, _) => other != village)
+    }
+  }
+
+  expected = choosing.expected_calls(
+    free.map((_, one) => Waiting { place: one.place, skills: one.skills }),
+    needs.map((village, need) => choosing.Need {
+      village: village.name,
+      urgency: need.urgency,
+      roles: need.roles,
+    }),
+  )
+
+  var made = List<Choice>()
+  for (village, roster) in rosters
+      .filter(((_, roster)) => roster.call > @last_call)
+      .sorted_by(((_, roster)) => roster.call) {
+    made.push(Choice {
+      village: village.name,
+      places: roster.seats.map(seat => Int(seat.place)).sorted(),
+    })
+
+    @minutes_left[roster.call] =
+      needs.get(village)?.minutes_to_answer else panic("the village wasn't waiting")
+    @last_call = roster.call
+  }
+
+  expect made == expected
 }
 
 fn Drill.check(edit self) {
@@ -122,13 +201,19 @@ fn Drill.check(edit self) {
   busy = people_on(calls) + people_on(teams)
   expect Set.of(busy).size == busy.size
   expect @teams.all((village, roster) => teams.get(village) == roster)
+  @check_choices(
+    calls.map((village, roster) => (village, copy roster))
+      + teams.map((village, roster) => (village, copy roster))
+  )
 
   for village, roster in teams {
     if @teams.has(village) { continue }
     expect @check_roster(village, roster)
     @needs.retain((other, _) => other != village)
-    for person in people_in(roster) {
-      expect @present.swap_remove(person)?.process.exit_code() == 0
+    for at, person in people_in(roster) {
+      member = @present.swap_remove(person) else panic("a member left")
+      expect member.process.exit_code() == 0
+      expect member.process.stdout().contains("Go to {village.name} as {roster.seats[at].role}.")
     }
   }
 
@@ -144,7 +229,7 @@ fn Drill.check(edit self) {
   // No village is left waiting that the free people could staff, even with those who have just been
   // called for a village that comes after it.
   var available = free
-  order = @needs.entry_list().sorted_by(entry => not entry.value.is_urgent)
+  order = @needs.entry_list().sorted_by(entry => -entry.value.urgency)
   for entry in order.reversed() {
     if calls.get(entry.key) is some(roster) {
       if @calls.get(entry.key)?.call != roster.call { available += people_in(roster) }
@@ -156,18 +241,45 @@ fn Drill.check(edit self) {
   (@calls, @teams) = (calls, teams)
 }
 
-test "every rule holds throughout a random drill" (first: [Few; 3], roles: Few, events: Events)
-    with scenarios {
+fn play_all(events: [Event]) -> Drill {
+  expect run_command("drill open").exit_code == 0
+  var drill = Drill {}
+  for event in events {
+    drill.play(event)
+    drill.check()
+  }
+
+  drill
+}
+
+test "every rule holds throughout a random drill" (
+  first: [(Few, Bool); 3],
+  roles: Few,
+  events: Events,
+) with scenarios {
   set_time_limit(300s)
   scenarios.run(program.main, autostart: false, () => {
-    expect run_command("drill open").exit_code == 0
-    var drill = Drill {}
-
     // A drill that begins with nobody in it seldom gets as far as a call.
-    arrivals = List.filled_by(3, at => Event.arrive(Person.all[at], first[at]))
-    for event in arrivals + [Event.need(:kalapara, roles, false)] + events {
-      drill.play(event)
-      drill.check()
-    }
+    arrivals = List.filled_by(3, at => Event.arrive(Person.all[at], first[at].0, first[at].1))
+    _ = play_all(arrivals + [Event.need(:kalapara, roles, false, false)] + events)
+  })
+}
+
+test "two calls run out at different times, and those who accepted go on to a team" with scenarios {
+  scenarios.run(program.main, autostart: false, () => {
+    drill = play_all([
+      :arrive(:ann, [:medic], true),
+      :arrive(:bob, [:boat], false),
+      :arrive(:cy, [:medic, :boat], false),
+      :arrive(:di, [:radio], false),
+      :need(:amtali, [:medic, :boat], false, false),
+      :need(:teknaf, [:boat, :radio], true, true),
+      :accept(:cy),
+      :hour_passes,
+      :hour_passes,
+      :accept(:cy),
+    ])
+
+    expect drill.present.is_empty() and people_on(drill.teams) == [:ann, :cy]
   })
 }
