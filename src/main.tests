@@ -262,6 +262,33 @@ test "a check-in that missed its call can't act for a new one of the same name" 
   })
 }
 
+test "a check-in that missed its call isn't sent out with the team of a new one of the same name"
+    with scenarios {
+  with_call((ann, bob) => {
+    bob.signal(:stop)
+    wait(1m)
+    _ = arrive("bob boat --yes")
+    say(ann, "yes 2")
+    expect listed("Teams") == "kalapara: ann (medic), bob (boat)"
+
+    bob.signal(:cont)
+    expect bob.wait_for_exit(2s) == 3
+    expect last_line(bob) == "You didn't accept a call in time, so you're checked out."
+  })
+}
+
+test "a yes that's typed before any call doesn't accept the first one" with scenarios {
+  with_drill(() => {
+    ann = arrive("ann medic")
+    say(ann, "yes 1")
+    expect last_line(ann) == `There's no call to answer yet. Type "no" to check out.`
+
+    succeed("need kalapara medic")
+    wait(2s)
+    expect listed("Calls") == "1 for kalapara: ann (medic, asked)"
+  })
+}
+
 test "someone who leaves just after their team is published is told where to go" with scenarios {
   with_call((ann, bob) => {
     ann.signal(:stop)
@@ -400,5 +427,72 @@ test "whichever processes are killed, the others finish without them or keep wai
     } else {
       expect listed("Teams") is "teknaf: ann (medic), bob (boat)" | "teknaf: ann (medic), cy (boat)"
     }
+  })
+}
+
+// Ann has accepted, and Bob answers while things go wrong. It's brief, so that each fault is tried.
+// Those who mean to stay use --yes, since a keyboard that fails would rightly check them out, so
+// Bob is suspended until it's time for his answer.
+fn with_faulty_answer(accepts: Bool, scene: fn(HostProcess, HostProcess, HostProcess)) {
+  with_drill(() => {
+    ann = arrive("ann medic --yes")
+    bob = arrive(if accepts { "bob boat --yes" } else { "bob boat" })
+    zoe = arrive("zoe medic --yes")
+    bob.signal(:stop)
+    succeed("need kalapara medic boat --answer-within 24h")
+    wait(1s)
+    expect listed("Calls") == "1 for kalapara: ann (medic, accepted), bob (boat, asked)"
+
+    sim.set_max_delay(500ms)
+    simulate(() => {
+      bob.signal(:cont)
+      if not accepts { bob.type_text("no\n") }
+      wait(200ms)
+    })
+
+    wait(3s)
+    scene(ann, bob, zoe)
+  })
+}
+
+// The simulation sends SIGKILL and SIGTERM.
+fn was_stopped(process: HostProcess) -> Bool { process.exit_code() is some(137 | 143) }
+
+test "whatever fails as someone declines, the others keep their places and nobody is sent"
+    with scenarios {
+  set_time_limit(300s)
+  with_faulty_answer(accepts: false, (ann, bob, zoe) => {
+    expect bob.exit_code() is not none and listed("Teams") == "" and listed("Calls") == ""
+
+    var waiting = List<Text>()
+    if not was_stopped(ann) { waiting.push("1. ann: medic") }
+    if not was_stopped(zoe) { waiting.push("3. zoe: medic") }
+    expect listed("Volunteers") == waiting.join("; ")
+  })
+}
+
+test "whatever fails as the last member accepts, the team is whole, and lasts once it's announced"
+    with scenarios {
+  set_time_limit(300s)
+  with_faulty_answer(accepts: true, (ann, bob, zoe) => {
+    teams = listed("Teams")
+    match teams {
+      "kalapara: ann (medic), bob (boat)" => {}
+      "kalapara: zoe (medic), bob (boat)" => expect was_stopped(ann)
+      else => expect teams == "" and (was_stopped(bob) or (was_stopped(ann) and was_stopped(zoe)))
+    }
+
+    for (name, process) in [("ann", ann), ("bob", bob), ("zoe", zoe)] {
+      is_told = last_line(process).starts_with("Go to")
+      if is_told {
+        expect last_line(process).ends_with("Your team: {teams.trim_prefix("kalapara: ")}.")
+      }
+
+      if not was_stopped(process) { expect is_told == teams.contains("{name} (") }
+    }
+
+    // The status has announced it too.
+    power_loss()
+    expect listed("Teams") == teams
   })
 }
