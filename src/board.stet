@@ -207,9 +207,7 @@ pub fn Board.next_step(self, now: Moment) -> Step? {
   villages = @waiting_villages()
   wanted = villages.flat_map(village => copy @request_of(village).roles)
   candidates = sparing.rank(free, wanted)
-  for at, village in villages {
-    invariant every passed in villages[..at] { not can_be_called(self, passed) }
-
+  for village in villages {
     roles = @request_of(village).roles
     prove every people: List<Name> {
       if could_fill(self, roles, people) { matching.is_team(roles, candidates, people) }

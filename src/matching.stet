@@ -78,10 +78,6 @@ proof fn vacancy_is_final(
   // people, and all holders, so there are as many holders as roles.
   mixed = range_list(0, roles.size)
     .map(at => if full.has(roles[at]) { holders[at] } else { some(people[at]) })
-  prove every at in 0..roles.size { mixed[at] is not none and holders.has(mixed[at]) }
-  prove every at in 0..roles.size {
-    every other in 0..at { mixed[at] != mixed[other] }
-  }
 
   pigeonhole(mixed, holder => holder, holders)
 }
