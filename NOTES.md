@@ -16,7 +16,7 @@
 2. Nobody fills two roles.
 3. A team is published only with every role covered by someone who is qualified and who accepted.
 4. A team appears whole or not at all, and stays as it was announced, whatever is killed and
-   whenever the power fails.
+   whenever the power fails. A refusal that mentions a team announces it too.
 5. If an assembly fails, the others are waiting again in their original places.
 6. If the people who are waiting can make up a team, one is called, and the most urgent comes first.
 
@@ -25,7 +25,8 @@
   case and with single spaces. Each is a file's name, so it has at most 200 bytes, no slash, no
   control character and no leading dot.
 - Any word is a skill, so a misspelled one just never matches.
-- A village has one request and gets one team. A second team needs another name.
+- A village has one request and gets one team. A second team needs another name. A village that
+  cancels and asks again gets a new call, and nobody's yes carries over.
 - Urgency is 0 unless it's given. Of two equally urgent villages, the one that asked first is served
   first. Several villages can have calls open at once, for different people.
 - A skill's rarity is the number of free volunteers who have it, less the roles that waiting villages

@@ -49,23 +49,45 @@ Turns take longer as more people wait. On four cores, 200 check-ins started at o
 in line and 3 s to form 40 teams. With 1,200, each took a little over a minute.
 
 ## What's proved
-These are about the drill as a process has just read it from the folder.
-- A call is renamed into a team only if the village has no team yet, and each role that it asked for
-  has a different person, who is still checked in, has the skill, is marked as having accepted and
-  is on no other team. That's checked before every rename, and it's proved that the check means
-  this and is never skipped.
-- A new call has a different, qualified person for each role, however they were shifted. None of
-  them is on another call or a team, and none starts out as having accepted.
-- A process marks only its own volunteer as having accepted, and only for the call that it holds
-  their yes to, or under `--yes`. Reading that yes from the keyboard is only tested.
-- The step that clears cards away takes only those whose process has ended, or whose volunteer let
-  a call's time run out. A call is withdrawn only once it can no longer make a proper team.
+These are about the drill as a process has just read it from the folder. The rules for the whole
+program are at the top of src/main.stet.
+- **Teams are proper.** A call is renamed into a team only if the village has no team yet, and each
+  role that it asked for has a different person, who is still checked in, has the skill, is marked
+  as having accepted and is on no other team. That's checked before every rename, and it's proved
+  that the check means this and is never skipped.
+- **Teams stay.** No command saves over a team's file, removes it, moves it or opens it for writing.
+  The teams are synced before a check-in is told where to go, before the status is read, and before
+  a refusal mentions one.
+- **Calls are proper.** A new call has a different, qualified person for each role, however they
+  were shifted. None of them is on another call or a team, and none starts out as having accepted.
+- **Nobody accepts for anyone else.** The only other thing that's saved in a call's file is that
+  same call with the process's own volunteer marked as having accepted. That takes `--yes`, or a yes
+  from the keyboard with that call's number. Making sense of the typed line is only tested.
+- **A team is called whenever one is possible, and the most urgent first.** No call is made while
+  the free people could staff a village that's more urgent, or as urgent with an earlier request.
+  Once a process has taken its steps, no waiting village can be staffed by any arrangement of them.
+- **A failed call frees its people.** Once a process has taken its steps, and before it makes a new
+  call, each call that's left can still succeed and has time to run. A call is withdrawn only once
+  it can no longer make a proper team.
+- **Places are kept.** A process writes one card, with a place behind the last that was given out.
+  After that, a card only gains blank lines, which is all that withdrawing a call does to it. It's
+  removed only if its process has ended, or its volunteer let a call's time run out.
+- **Nobody is passed over.** The search gives no role to someone who's ranked behind a person that
+  it leaves out, and who could do that role. The ranking itself is only tested.
+
+The proofs stop at the files. They know a path by the drawer and the name that it was made from,
+and don't cover what's on the disk or what other processes do meanwhile. They also don't show that
+a process's steps come to an end, or that it never panics.
 
 ## What's only tested
-- That a team is found whenever one is possible, against a search of every arrangement. That the
-  most urgent village comes first, and that rare skills are spared.
-- That the others keep their places when someone declines, leaves, is killed or doesn't answer.
-- That the files are read and written faithfully, and that the locks keep turns apart. Random drills
-  check the rules after each event, and a script races 200 real processes and kills some of them.
-- That a team is whole, and outlasts a power cut once anyone has been told of it, under simulated
-  kills, power cuts and disk errors.
+- That rare skills are spared, and that places decide between equals. Generated boards and random
+  drills compare each call with a plain model, src/choosing.tests, which tries every arrangement.
+- That some process does take the steps that are due, soon after an arrival, an answer, a death or a
+  missed deadline, and that each volunteer is told the right thing. Random drills have all of those,
+  with and without `--yes`, and check the rules after each event.
+- That the files are named, read and written faithfully, that places and requests are numbered in
+  order, that a card stays locked, and that the locks keep turns apart. A script races 200 real
+  processes and kills some of them.
+- That a team is whole and outlasts a power cut once anyone has been told of it, and that the others
+  keep their places, under simulated kills, power cuts and disk errors. The gate tries every single
+  fault as the last member accepts or declines, and about 500 of 3,600 as a crowd arrives.

@@ -67,8 +67,8 @@ claim never uses io.save except [
 claim never uses desk.Desk.save_call except [desk.Desk.settle, volunteer.serve]
 claim never uses records.Roster.accepted_by except [volunteer.Volunteer.use_turn]
 
-// A process writes one card, as it checks in. After that a card only gains blank lines, and stays
-// locked until its volunteer leaves.
+// A process writes one card, as it checks in. After that a card only gains blank lines, and
+// `unlock` is only called as its volunteer leaves.
 claim before desk.Desk.add_card(_, name, card) {
   desk.Desk.add_card never called
     and last desk.Desk.load returned seen
