@@ -1,8 +1,8 @@
 // These tests run the real main, as several processes on one simulated machine.
 import sim
 import server/scenarios {
-  CommandResult, HostProcess, check_all_or_nothing, check_concurrent, power_loss, remove_file,
-  run_command, set_disk_fault, start_command, wait, write_file,
+  CommandResult, HostProcess, check_all_or_nothing, check_concurrent, main_host, power_loss,
+  remove_file, run_command, set_disk_fault, start_command, wait, write_file,
 }
 
 fn with_drill(scene: fn()) {
@@ -343,6 +343,36 @@ test "a damaged file holds the drill up until it's removed, and nobody loses the
 
     remove_file("drill/teams/teknaf.json")
     expect listed("Volunteers") == "1. ann: medic"
+  })
+}
+
+test "a yes that's typed in time counts, though the desk is busy until the time has run out"
+    with scenarios {
+  with_call((ann, bob) => {
+    main_host().run_function(() => {
+      turn = desk.take_turn("drill")
+      say(bob, "yes 1")
+      wait(2m)
+      _ = take turn
+    })
+
+    expect ann.wait_for_exit(2s) == 0 and bob.wait_for_exit(2s) == 0
+  })
+}
+
+test "nobody misses a call that a damaged file kept from being shown" with scenarios {
+  with_drill(() => {
+    ann = arrive("ann medic")
+    ann.signal(:stop)
+    succeed("need teknaf medic --answer-within 1m")
+    write_file("drill/requests/amtali.json", "\{")
+    ann.signal(:cont)
+    wait(2m)
+
+    remove_file("drill/requests/amtali.json")
+    wait(58s)
+    expect last_line(ann) == `Type "yes 1" within 60s to accept, or "no" to check out.`
+    expect ann.wait_for_exit(5s) == 3
   })
 }
 
