@@ -1,0 +1,98 @@
+// Whatever keeps a check-in from the desk, and for however long, its volunteer gets the whole time
+// to answer, and misses the call only by letting that run out.
+import io
+import server/scenarios {
+  HostProcess, main_host, remove_file, run_command, set_disk_fault, start_command, wait, write_file,
+}
+import ./desk
+import ./main as program
+
+type Holdup = long_turn | long_status | slow_disk | full_disk | damaged_file
+type Reply = in_advance | at_once | at_last_moment | silence
+type Seconds = Int where 1 <= it <= 4
+
+const step = 100ms
+
+fn during(holdup: Holdup, scene: fn()) {
+  match holdup {
+    :long_turn | :long_status => main_host().run_function(() => {
+      lock = io.open_to_write("drill/desk", create: false)
+      lock.lock(shared: holdup == :long_status)
+      scene()
+      lock.unlock()
+    })
+    :slow_disk | :full_disk => {
+      set_disk_fault(if holdup == :full_disk { :full } else { :slow(400ms) }, optional: true)
+      scene()
+      set_disk_fault(:ok)
+    }
+    :damaged_file => {
+      write_file("drill/requests/amtali.json", "\{")
+      scene()
+      remove_file("drill/requests/amtali.json")
+    }
+  }
+}
+
+// A person at a terminal, who knows only what it shows.
+data Person {
+  process: HostProcess,
+  reply: Reply,
+  time_to_answer: Duration,
+  since_asked: Duration? = none,
+  has_replied: Bool = false,
+}
+
+fn Person.watch(edit self, time: Duration) {
+  for _ in 0..time.ms() / step.ms() {
+    if @since_asked is none and @process.stdout().contains(`Type "yes 1"`) { @since_asked = 0s }
+    if @since_asked is some(elapsed) {
+      is_last_moment = elapsed + step * 2 >= @time_to_answer
+      if not is_last_moment { expect @process.exit_code() != 3 }
+
+      if not @has_replied
+          and (@reply == :at_once or (@reply == :at_last_moment and is_last_moment)) {
+        @process.type_text("yes 1\n")
+        @has_replied = true
+      }
+
+      @since_asked = elapsed + step
+    }
+
+    wait(step)
+  }
+}
+
+test "a volunteer misses a call only by staying silent for the whole time after it's shown" (
+  holdup: Holdup,
+  begins_before_shown: Bool,
+  reply: Reply,
+  to_answer: Seconds,
+  lasts: Seconds,
+) with scenarios {
+  set_time_limit(120s)
+  scenarios.run(program.main, autostart: false, () => {
+    expect run_command("drill open").exit_code == 0
+    flag = if reply == :in_advance { " --yes" } else { "" }
+    process = start_command("drill check-in ann medic{flag}")
+    var ann = Person { process, reply, time_to_answer: to_answer * 1s }
+    bob = start_command("drill check-in bob boat --yes")
+    wait(1s)
+
+    if begins_before_shown { process.signal(:stop) }
+    expect run_command("drill need teknaf medic boat --answer-within {to_answer}s").exit_code == 0
+    wait(50ms)
+    during(holdup, () => {
+      process.signal(:cont)
+      ann.watch(lasts * 2s)
+    })
+
+    ann.watch(ann.time_to_answer + 3s)
+    if reply == :silence {
+      expect ann.since_asked is not none and process.exit_code() == 3
+      expect bob.stdout().contains("Call 1 fell through.") and bob.exit_code() is none
+    } else {
+      expect process.exit_code() == 0 and bob.exit_code() == 0
+    }
+  })
+}
