@@ -34,9 +34,10 @@
   no further skill is sent before someone with one.
 - A yes has to name its call, and counts for no other. When a call fails, those who had accepted are
   asked again for the next.
-- A yes counts from when it's saved. If a full disk or a damaged file holds it up until the call's
-  time has run out, the volunteer has missed the call. Apart from that, such trouble costs nobody
-  their place: check-ins report it once and keep trying.
+- Each member's time to answer runs from when their terminal shows the call. It doesn't run out
+  while their process is waiting to show a call or to save a yes, so a crowd, a full disk or a
+  damaged file costs nobody their place. Check-ins report such trouble once and keep trying. A
+  process that's stopped or hung does miss its call.
 - The time to answer goes by the wall clock, and is at least a second.
 - A name that's checked in already, or on a team, can't check in. The refusal names the team and the
   role, which is how someone whose terminal died finds out.

@@ -41,6 +41,7 @@ Processes take short turns under a second lock, and whoever has the turn takes e
 due. A call is a file in calls/ that collects its members' acceptances. After the last one, a single
 rename moves it to teams/. Nobody owns an assembly, so any process carries on from one that was
 killed. Members are woken by inotify, and a death or a missed deadline is noticed in about a second.
+A member who's kept from taking a turn keeps touching their card, which holds off their deadline.
 
 src/board.stet has the rules, src/matching.stet and src/sparing.stet choose the people,
 src/desk.stet has the files and locks, and src/volunteer.stet is the waiting process.
@@ -67,11 +68,12 @@ program are at the top of src/main.stet.
   the free people could staff a village that's more urgent, or as urgent with an earlier request.
   Once a process has taken its steps, no waiting village can be staffed by any arrangement of them.
 - **A failed call frees its people.** Once a process has taken its steps, and before it makes a new
-  call, each call that's left can still succeed and has time to run. A call is withdrawn only once
-  it can no longer make a proper team.
+  call, each call that's left can still succeed, and had nobody late when those steps began. A
+  call is withdrawn only once it can no longer make a proper team.
 - **Places are kept.** A process writes one card, with a place behind the last that was given out.
   After that, a card only gains blank lines, which is all that withdrawing a call does to it. It's
-  removed only if its process has ended, or its volunteer let a call's time run out.
+  removed only if its process has ended, or the whole time to answer has passed with no yes saved,
+  both since the call and since the card was last touched.
 - **Nobody is passed over.** The search gives no role to someone who's ranked behind a person that
   it leaves out, and who could do that role. The ranking itself is only tested.
 
@@ -85,6 +87,8 @@ a process's steps come to an end, or that it never panics.
 - That some process does take the steps that are due, soon after an arrival, an answer, a death or a
   missed deadline, and that each volunteer is told the right thing. Random drills have all of those,
   with and without `--yes`, and check the rules after each event.
+- That a card is touched when it should be, so that a busy desk, a slow or full disk or a damaged
+  file takes nothing from anyone's time to answer. src/holdups.tests draws those.
 - That the files are named, read and written faithfully, that places and requests are numbered in
   order, that a card stays locked, and that the locks keep turns apart. A script races 200 real
   processes and kills some of them.

@@ -8,6 +8,10 @@ pub data Board {
   // The cards that a running process holds a lock on, by volunteer.
   cards: Map<Name, Card> = Map(),
 
+  // When each of those cards was last touched. A process keeps touching its card while it's on its
+  // way to show a call or to save a yes, so that the wait isn't counted against its volunteer.
+  touched: Map<Name, Moment> = Map(),
+
   // The volunteers whose card was left behind by a process that has ended.
   abandoned: List<Name> = [],
 
@@ -66,14 +70,24 @@ pub spec fn may_publish(board: Board, village: Name) -> Bool {
     and every seat in roster.seats { seat.has_accepted }
 }
 
+// The whole time to answer has passed since the call, and since this member's card was touched.
+spec fn is_late(board: Board, village: Name, roster: Roster, seat: Seat, now: Moment) -> Bool {
+  not seat.has_accepted
+    and board.requests.get(village) is some(request)
+    and now - roster.called_at > request.answer_within_ms
+    and if board.touched.get(seat.name) is some(touched) {
+      now - touched > request.answer_within_ms
+    }
+}
+
 // This check-in was called, and let the time run out without accepting.
 spec fn has_missed_call(board: Board, name: Name, now: Moment) -> Bool {
   any village, roster in board.calls {
-    board.requests.get(village) is some(request)
-      and now - roster.called_at > request.answer_within_ms
-      and any seat in roster.seats {
-        seat.name == name and not seat.has_accepted and board.cards.get(name)?.place == seat.place
-      }
+    any seat in roster.seats {
+      seat.name == name
+        and board.cards.get(name)?.place == seat.place
+        and is_late(board, village, roster, seat, now)
+    }
   }
 }
 
@@ -128,12 +142,11 @@ spec fn outranks(board: Board, first: Name, second: Name) -> Bool {
       or (one.urgency == other.urgency and one.number < other.number))
 }
 
-// The call could still succeed, and is waiting for an answer that isn't late yet.
+// The call could still succeed, and is waiting for answers, none of which is late yet.
 spec fn is_open(board: Board, village: Name, roster: Roster, now: Moment) -> Bool {
   is_sound(board, village, roster)
     and (any seat in roster.seats { not seat.has_accepted })
-    and board.requests.get(village) is some(request)
-    and now - roster.called_at <= request.answer_within_ms
+    and every seat in roster.seats { not is_late(board, village, roster, seat, now) }
 }
 
 // Nobody is kept from a team by a call that has failed.
@@ -243,23 +256,24 @@ fn members(rosters: Map<Name, Roster>) -> Set<Name> {
   found
 }
 
-fn Board.is_overdue(self, village: Name, now: Moment) -> Bool {
-  @calls.get(village) is some(roster)
-    and @requests.get(village) is some(request)
-    and now - roster.called_at > request.answer_within_ms
+// When this member's time to answer began.
+fn Board.asked_at(self, roster: Roster, name: Name) -> Moment {
+  max(roster.called_at, @touched.get(name) else roster.called_at)
 }
 
 fn Board.late_members(self, village: Name, now: Moment) -> List<Name> {
   claim every name in result { has_missed_call(self, name, now) }
-  claim if result.is_empty() and @calls.get(village) is some(roster) and @is_overdue(village, now) {
-    every seat in roster.seats { seat.has_accepted or not is_qualified(self, seat) }
+  claim if result.is_empty() and @calls.get(village) is some(roster) {
+    every seat in roster.seats {
+      not is_late(self, village, roster, seat, now) or not is_qualified(self, seat)
+    }
   }
 
   roster = @calls.get(village) else return []
-  if not @is_overdue(village, now) { return [] }
-
+  request = @requests.get(village) else return []
   roster.seats
     .filter(seat => not seat.has_accepted and @cards.get(seat.name)?.place == seat.place)
+    .filter(seat => now - @asked_at(roster, seat.name) > request.answer_within_ms)
     .map(seat => copy seat.name)
 }
 

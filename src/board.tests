@@ -113,6 +113,14 @@ test "only the member who doesn't answer in time is checked out" {
   expect board.cards.keys() == ["ann", "cy"] and listed(board.calls) == "kalapara: ann cy"
 }
 
+test "each member's time runs from when their card was touched, unless the call came later" {
+  var board = board_with_call()
+  board.touched = Map.of_pairs([("ann", noon + 30s), ("bob", noon - 1h)])
+  expect board.next_step(noon + 1m) is none
+  expect board.next_step(noon + 90s) == :discard(["bob"])
+  expect board.next_step(noon + 90s + 1ms) == :discard(["ann", "bob"])
+}
+
 type Damage = repeated | unqualified | short | wrong_role | on_a_team | canceled
 
 test "a call that couldn't make a proper team is withdrawn, though everyone has accepted" {

@@ -4,9 +4,11 @@
 //                          and stamped with the time whenever someone looks for steps to take
 //   counters.json          the last place, request and call that were given out
 //   requests/VILLAGE.json  what a village needs
-//   cards/NAME.json        a check-in, which lasts only while its process holds a lock on the file
+//   cards/NAME.json        a check-in, which lasts only while its process holds a lock on the file,
+//                          and whose time to answer a call runs from when the file was last touched
 //   calls/VILLAGE.json     the people who have been asked to go, and which of them have accepted
 //   teams/VILLAGE.json     a call that everyone accepted, moved here by one rename
+import file_details
 import io
 import json { Json }
 import system
@@ -53,14 +55,14 @@ pub fn take_turn(top: Path, wait: Duration = forever) -> Desk {
 }
 
 // Reads the board between turns. It needs no permission to write.
-pub fn inspect(top: Path) -> Board {
+pub fn inspect(top: Path, wait: Duration = forever) -> Board {
   claim before Desk.load(_) { Desk.secure_teams returned _ }
 
   lock = io.open(lock_path(top)) catch io.Error { reason: :missing, .. } {
     fail Trouble.no_drill("{top.display()}")
   }
 
-  lock.lock(shared: true)
+  lock.lock(wait, shared: true)
   reading = Desk { top, lock }
   reading.secure_teams()
   reading.load()
@@ -87,6 +89,7 @@ pub fn Desk.load(self) -> Board {
     file = io.open(path)
     if is_locked(file) {
       board.cards[name] = decode<Card>(path, file.read_all())
+      board.touched[name] = file.stat().modified.moment()
     } else {
       board.abandoned.push(name)
     }
@@ -119,9 +122,12 @@ pub fn Desk.settle(self) -> Board {
   }
 
   @stamp()
+
+  // The clock is read just once, so that nobody becomes late while these steps are being taken.
+  now = Clock.now()
   loop {
     board = @load()
-    step = board.next_step(Clock.now()) else return board
+    step = board.next_step(now) else return board
     match step {
       :discard(volunteers) => @discard(volunteers)
       :withdraw(village) => @withdraw(village, board.call_of(village))
@@ -224,6 +230,14 @@ pub type HeldCard { pub readonly path: Path, file: io.File }
 pub fn HeldCard.rings(self) -> Int? {
   found = try io.stat(@path)
   if found.is_same_file(@file.stat()) { found.size } else { none }
+}
+
+// Starts the volunteer's time to answer afresh. It needs neither a turn nor room on the disk. If it
+// fails, the time runs from the ring, which is no reason to keep the volunteer from answering.
+pub fn HeldCard.touch(self) {
+  claim never uses files except [file_details.set_metadata]
+
+  file_details.set_metadata(@file, modified: system.FileTime.of(Clock.now())) catch _ {}
 }
 
 pub fn HeldCard.release(self) { @file.unlock() }

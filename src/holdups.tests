@@ -4,7 +4,6 @@ import io
 import server/scenarios {
   HostProcess, main_host, remove_file, run_command, set_disk_fault, start_command, wait, write_file,
 }
-import ./desk
 import ./main as program
 
 type Holdup = long_turn | long_status | slow_disk | full_disk | damaged_file

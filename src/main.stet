@@ -27,6 +27,7 @@ claim never uses files except [
   io.File.unlock,
   io.File.add,
   io.File.write_at,
+  desk.HeldCard.touch,
 ]
 
 // A team's file is never saved over, removed, opened for writing or moved away. A card is never

@@ -168,10 +168,11 @@ fn Volunteer.wait_out(edit self, trouble: Str) {
 
   // A turn that fails may have rung this card, so without a pause it would be retried at once.
   _ = tasks.sleep(tick)
+  if @has_business { @card.touch() }
 
   // The team may have been published before the trouble began. If even reading fails, the next try
   // will report it.
-  board = desk.inspect(@top) catch _ { return }
+  board = desk.inspect(@top, 0s) catch _ { return }
   if @assignment_on(board) is some(posting) { @tell(:assigned(posting)) }
 }
 
@@ -179,7 +180,8 @@ fn Volunteer.wait_out(edit self, trouble: Str) {
 // in which no process settled the drill, this one does. However many are waiting, about one of
 // them looks in each tick.
 fn Volunteer.turn_if_due(edit self) -> Desk? {
-  if @has_business or @card.rings() != @rings { return desk.take_turn(@top) }
+  if @card.rings() != @rings { @has_business = true }
+  if @has_business { return @queue_for_turn() }
 
   now = Clock.monotonic()
   if now < @next_look { return none }
@@ -188,6 +190,15 @@ fn Volunteer.turn_if_due(edit self) -> Desk? {
   stamp = desk.read_stamp(@top)
   if replace(edit @stamp, stamp) != stamp { return none }
   desk.take_turn(@top, 0s) catch io.Error { reason: :busy, .. } { return none }
+}
+
+// There may be a call to show or a yes to save, so the volunteer's time mustn't run out meanwhile.
+// A tick is well within the shortest time that a village can give.
+fn Volunteer.queue_for_turn(self) -> Desk {
+  loop {
+    @card.touch()
+    return desk.take_turn(@top, tick) catch io.Error { reason: :busy, .. } { continue }
+  }
 }
 
 fn Volunteer.use_turn(edit self, take turn: Desk) -> Standing {
@@ -207,7 +218,11 @@ fn Volunteer.use_turn(edit self, take turn: Desk) -> Standing {
   }
 
   if standing is :assigned(_) { turn.secure_teams() }
-  @rings = @card.rings()
+
+  // A call is shown as soon as this turn is over, however long it took.
+  rings = @card.rings()
+  if @has_business or rings != @rings { @card.touch() }
+  @rings = rings
   @has_business = false
   standing
 }

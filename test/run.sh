@@ -63,9 +63,17 @@ check_in eve radio; eve=$!
 "$PROGRAM" drill need Teknaf radio --answer-within 1s
 expect_exit "$eve" 3
 
+# Flo answers at once, but another program holds the desk for longer than she was given.
+check_in flo cook; flo=$!
+"$PROGRAM" drill need Amtali cook --answer-within 3s
+await flo 'Type "yes 5"'
+flock drill/desk sh -c 'echo yes 5 > flo.in; sleep 4'
+expect_exit "$flo" 0
+
 "$PROGRAM" drill status > status
 diff - status <<END
 Teams:
+  amtali: flo (cook)
   kalapara: ann (medic), di (boat)
 Calls: none
 Villages waiting:
