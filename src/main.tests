@@ -2,7 +2,7 @@
 import sim
 import server/scenarios {
   CommandResult, HostProcess, check_all_or_nothing, check_concurrent, main_host, power_loss,
-  remove_file, run_command, set_disk_fault, start_command, wait, write_file,
+  read_file, remove_file, run_command, set_disk_fault, start_command, wait, write_file,
 }
 
 fn with_drill(scene: fn()) {
@@ -64,6 +64,16 @@ test "a mistyped folder doesn't start a second drill" with scenarios {
   with_drill(() => {
     expect run_command("dril {each("need teknaf medic", "status")}")
       == CommandResult { exit_code: 1, stderr: "muster: no drill has been opened in dril\n" }
+  })
+}
+
+test "a folder's own cards and desk aren't taken for a drill's" with scenarios {
+  with_drill(() => {
+    theirs = each("office/cards/rahima.json", "office/desk")
+    write_file(theirs, "Rahima has the key to the shelter.\n")
+    _ = run_command("office open")
+    _ = run_command("office need teknaf medic")
+    expect read_file(theirs) == "Rahima has the key to the shelter.\n"
   })
 }
 
