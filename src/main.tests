@@ -77,6 +77,40 @@ test "a folder's own cards and desk aren't taken for a drill's" with scenarios {
   })
 }
 
+table Belonging | path: Str               | is_in_the_way: Bool {
+  notes         | "office/notes.txt"      | false
+  photo         | "office/old/ann.json"   | false
+  desk          | "office/desk"           | true
+  counters      | "office/counters.json"  | true
+  card          | "office/cards/ann.json" | true
+  call          | "office/calls/x.json"   | true
+  request       | "office/requests/list"  | true
+  teams         | "office/teams"          | true
+}
+
+type Belongings = List<Belonging> where it.size <= 3
+
+test "no command changes a file that was there first, and only a clash stops a drill" (
+  belongings: Belongings,
+  opens: Bool,
+) with scenarios {
+  with_drill(() => {
+    contents = `{"place": 7, "skills": ["boat"]}`
+    for belonging in belongings { write_file(belonging.path, contents) }
+
+    is_drill = opens and not belongings.any(belonging => belonging.is_in_the_way)
+    if opens {
+      expect (run_command("office open").exit_code == 0) == is_drill
+    }
+
+    for command in ["need x medic", "cancel x", "need y boat", "check-in ann boat -y", "status"] {
+      expect run_command("office {command}").exit_code == if is_drill { 0 } else { 1 }
+    }
+
+    for belonging in belongings { expect read_file(belonging.path) == contents }
+  })
+}
+
 test "a damaged file is reported, and isn't taken for a missing one" with scenarios {
   with_drill(() => {
     write_file("drill/requests/teknaf.json", "\{")
