@@ -26,7 +26,7 @@ Ann shifts to the boat to make room for him, and types her answer:
 
 | `muster DRILL …` | What it does |
 |-|-|
-| `open` | Starts a drill in the folder DRILL. |
+| `open` | Starts a drill in the folder DRILL, unless files that are there would be in its way. |
 | `need VILLAGE ROLE…` | Asks for a team. Repeat a skill for each person, as in `medic boat boat`. A higher `--urgency` is served first, and `--answer-within 5m` changes the two minutes that people have to accept. |
 | `cancel VILLAGE` | Takes back a request whose team isn't published yet. |
 | `check-in NAME SKILL…` | Waits for a team. `no`, Ctrl-D or Ctrl-C checks out. With `--yes` it reads no input. |

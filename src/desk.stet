@@ -20,12 +20,16 @@ const suffix = ".json"
 
 pub type Drawer = requests | cards | calls | teams
 
-pub type Trouble = no_drill(folder: Text) | damaged(file: Text, reason: Text)
+pub type Trouble =
+  | no_drill(folder: Text)
+  | in_the_way(file: Text)
+  | damaged(file: Text, reason: Text)
 
 pub Trouble is Shown {
   fn text(self) -> LogLine {
     match self {
       :no_drill(folder) => "no drill has been opened in {folder}"
+      :in_the_way(file) => "{file} is there already, so open the drill in another folder"
       :damaged(file, reason) => "{file} is damaged: {system.unquoted_line(reason)}"
     }
   }
@@ -37,11 +41,34 @@ pub type Desk { top: Path, lock: io.File }
 
 // Makes an empty drill, and leaves one that's there already as it is.
 pub fn create(top: Path) {
+  // A drill removes and overwrites what it takes for its own. In this order, the files of one that
+  // has just been opened from another terminal can't be taken for somebody else's.
+  if first_in_use(top) is some(path) and not is_drill(top) {
+    fail Trouble.in_the_way("{path.display()}")
+  }
+
   io.make_folders(top)
-  for drawer in Drawer.all { io.make_folders("{top}/{drawer.name}") }
+  for drawer in Drawer.all { io.make_folders(drawer_path(top, drawer)) }
 
   // This comes last, since it's what makes the folder a drill.
   _ = io.open_to_write(lock_path(top))
+}
+
+// An empty drawer doesn't count, since that's what an `open` leaves if it's killed.
+fn first_in_use(top: Path) -> Path? {
+  for drawer in Drawer.all {
+    path = drawer_path(top, drawer)
+    found = io.stat(path) else continue
+    if found.kind != :folder or not io.list_names(path).is_empty() { return path }
+  }
+
+  if io.exists(lock_path(top)) { return lock_path(top) }
+  if io.exists(counters_path(top)) { counters_path(top) } else { none }
+}
+
+fn is_drill(top: Path) -> Bool {
+  io.exists(lock_path(top))
+    and Drawer.all.all(drawer => io.stat(drawer_path(top, drawer))?.kind == :folder)
 }
 
 // Fails with `busy` if someone else's turn outlasts `wait`.
@@ -121,12 +148,13 @@ pub fn Desk.settle(self) -> Board {
       and may_call(seen, village, roster, now)
   }
 
-  @stamp()
-
   // The clock is read just once, so that nobody becomes late while these steps are being taken.
   now = Clock.now()
   loop {
     board = @load()
+
+    // A file called desk may be anybody's, until the drawers have been found beside it.
+    @stamp(now)
     step = board.next_step(now) else return board
     match step {
       :discard(volunteers) => @discard(volunteers)
@@ -144,10 +172,10 @@ pub fn Desk.settle(self) -> Board {
   }
 }
 
-fn Desk.stamp(self) {
+fn Desk.stamp(self, now: Moment) {
   claim never uses files except [io.File.write_at]
 
-  @lock.write_at(0, "{Clock.now().micros()}\n")
+  @lock.write_at(0, "{now.micros()}\n")
 }
 
 // Ends the turn of a process that has made its change and is about to exit. The change stands even
@@ -267,18 +295,22 @@ pub fn Desk.remove_request(self, village: Name) { io.remove(@path(:requests, vil
 fn Desk.save_counters(self, counters: Counters) {
   claim before io.save(path, _, _) { is_counters(path) }
 
-  io.save(@counters_path(), encode(counters))
+  io.save(counters_path(@top), encode(counters))
 }
 
 fn Desk.read_counters(self) -> Counters {
-  path = @counters_path()
+  path = counters_path(@top)
   saved = io.read(path) catch io.Error { reason: :missing, .. } { return Counters {} }
   decode<Counters>(path, saved)
 }
 
-fn Desk.path(self, drawer: Drawer, name: Name) -> Path { "{@top}/{drawer.name}/{name}{suffix}" }
+fn Desk.path(self, drawer: Drawer, name: Name) -> Path {
+  "{drawer_path(@top, drawer)}/{name}{suffix}"
+}
 
-fn Desk.counters_path(self) -> Path { "{@top}/counters.json" }
+fn drawer_path(top: Path, drawer: Drawer) -> Path { "{top}/{drawer.name}" }
+
+fn counters_path(top: Path) -> Path { "{top}/counters.json" }
 
 fn lock_path(top: Path) -> Path { "{top}/desk" }
 
@@ -287,9 +319,7 @@ pub spec fn is_in(path: Path, drawer: Drawer) -> Bool {
   last Desk.path(_, named, _) returned made and made == path and named == drawer
 }
 
-pub spec fn is_counters(path: Path) -> Bool {
-  last Desk.counters_path returned made and made == path
-}
+pub spec fn is_counters(path: Path) -> Bool { last counters_path returned made and made == path }
 
 pub spec fn is_lock(path: Path) -> Bool { last lock_path returned made and made == path }
 
@@ -301,7 +331,8 @@ spec fn is_file(path: Path, drawer: Drawer, name: Name) -> Bool {
 
 // Leaves out the hidden files of saves that were cut short.
 fn Desk.names_in(self, drawer: Drawer) -> List<Name> {
-  io.list_names("{@top}/{drawer.name}").filter_map(file => Name.of(try file.strip_suffix(suffix)))
+  io.list_names(drawer_path(@top, drawer))
+    .filter_map(file => Name.of(try file.strip_suffix(suffix)))
 }
 
 fn Desk.read_drawer<T: Json + Owned>(self, drawer: Drawer) -> Map<Name, T> {

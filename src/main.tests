@@ -60,6 +60,12 @@ test "a mistake on the command line exits with 2 and changes nothing" with scena
   })
 }
 
+test "whatever fails as a drill is opened, opening it again works" with scenarios {
+  scenarios.run(main, autostart: false, () => {
+    check_all_or_nothing("drill open", reads: ["drill status"])
+  })
+}
+
 test "a mistyped folder doesn't start a second drill" with scenarios {
   with_drill(() => {
     expect run_command("dril {each("need teknaf medic", "status")}")
