@@ -196,6 +196,20 @@ test "nobody checks in twice, or again once they're on a team" with scenarios {
   })
 }
 
+test "a name that's pasted with an odd space or a hidden character is the same person"
+    with scenarios {
+  with_drill(() => {
+    succeed("need amtali medic")
+    succeed("need teknaf medic")
+    _ = arrive("'Ann Lee' medic --yes")
+    again = each("Ann\u{a0}Lee", "Ann Lee\u{200b}")
+    refuse(
+      "check-in '{again}' medic --yes",
+      `"ann lee" is already on the team for amtali, as medic`,
+    )
+  })
+}
+
 test "a killed check-in isn't called, and a new one joins the back of the line" with scenarios {
   with_drill(() => {
     arrive("ann medic").signal(:kill)
