@@ -36,3 +36,17 @@ test "a name can't leave its folder, hide in it or drive a terminal" {
     ..,
   }
 }
+
+test "no kind of space or invisible character makes another name, and no letter is lost" {
+  for code in u32(0)..0x11_0000 {
+    char = Char.of(code) else continue
+    if char.is_space() {
+      expect parse("{char}ann{char}{char}lee{char}") == "ann lee"
+    } else if unicode.is_default_ignorable(char) {
+      expect parse("{char} jose{char}\u{301} {char} lee{char}") == "jos\u{e9} lee"
+      expect parse("{char}") fails BadName { .. }
+    } else if code < 0x1000 and unicode.is_letter(char) {
+      expect parse("ann{char}") != "ann"
+    }
+  }
+}
