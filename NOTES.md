@@ -22,8 +22,8 @@
 
 ## Other rules
 - A name is the person. Names of volunteers, villages and skills are compared, and shown, in lower
-  case and with single spaces. Each is a file's name, so it has at most 200 bytes, no slash, no
-  control character and no leading dot.
+  case, with single plain spaces and without invisible characters, such as a zero-width joiner. Each
+  is a file's name, so it has at most 200 bytes, no slash, no control character and no leading dot.
 - Any word is a skill, so a misspelled one just never matches.
 - A village has one request and gets one team. A second team needs another name. A village that
   cancels and asks again gets a new call, and nobody's yes carries over.

@@ -21,9 +21,11 @@ pub BadName is Shown {
   }
 }
 
-// Case and spacing are dropped, so that one person can't join two teams as "Ann" and as "ann".
+// Case, spacing and invisible characters are dropped, so that one person can't join two teams as
+// "Ann" and as "ann".
 pub fn parse(typed: Str) -> Name {
-  Name.of(unicode.name_key(typed).words().list().join(" ")) else fail BadName { typed }
+  visible = unicode.split_where(typed, unicode.is_default_ignorable).join("")
+  Name.of(unicode.words(unicode.name_key(visible)).join(" ")) else fail BadName { typed }
 }
 
 expect parse("  Rahima   BEGUM ") == "rahima begum"
