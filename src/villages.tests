@@ -22,3 +22,16 @@ test "a village that's told it has its team still has it after a power cut" {
   Disk.restart(each(0..10))
   expect desk.inspect("drill").teams.has("teknaf")
 }
+
+test "a village that's told it has asked already still has its request after a power cut" {
+  desk.create("drill")
+
+  // The first `need` was killed before the request's name reached the disk.
+  request = Request { number: 1, urgency: 0, roles: ["medic"], answer_within_ms: 1m }
+  io.save("drill/requests/.unfinished", json.encode(request))
+  io.rename("drill/requests/.unfinished", "drill/requests/teknaf.json", durable: false)
+  expect ask("drill", "teknaf", ["medic"], 0, 1m) fails Refusal.has_asked(_)
+
+  Disk.restart(each(0..10))
+  expect desk.inspect("drill").requests.has("teknaf")
+}
