@@ -83,7 +83,9 @@ pub fn take_turn(top: Path, wait: Duration = forever) -> Desk {
 
 // Reads the board between turns. It needs no permission to write.
 pub fn inspect(top: Path, wait: Duration = forever) -> Board {
-  claim before Desk.load(_) { Desk.secure_teams returned _ }
+  claim before Desk.load(_) {
+    Desk.secure(drawer: :teams) returned _ and Desk.secure(drawer: :requests) returned _
+  }
 
   lock = io.open(lock_path(top)) catch io.Error { reason: :missing, .. } {
     fail Trouble.no_drill("{top.display()}")
@@ -91,7 +93,7 @@ pub fn inspect(top: Path, wait: Duration = forever) -> Board {
 
   lock.lock(wait, shared: true)
   reading = Desk { top, lock }
-  reading.secure_teams()
+  reading.secure(:teams)
   reading.load()
 }
 
@@ -237,17 +239,18 @@ pub fn Desk.save_call(self, village: Name, roster: Roster) {
   io.save(@path(:calls, village), encode(roster))
 }
 
-// Whoever published a team may have been killed before the rename reached the disk, so call this
-// before telling anyone about one.
-pub fn Desk.secure_teams(self) {
+// Whoever last changed the drawer may have been killed before that reached the disk, so call this
+// before telling anyone what's in it.
+pub fn Desk.secure(self, drawer: Drawer) {
   claim if succeeds { io.sync returned _ }
+  claim before io.sync(path) { last drawer_path(_, drawer) returned made and made == path }
 
-  io.sync("{@top}/teams")
+  io.sync(drawer_path(@top, drawer))
 }
 
-// The teams have been synced since the latest turn began.
-pub spec fn are_teams_secure() -> Bool {
-  after take_turn(_, _) returned _ { Desk.secure_teams returned _ }
+// The drawer has been synced since the latest turn began.
+pub spec fn is_secure(drawer: Drawer) -> Bool {
+  after take_turn(_, _) returned _ { Desk.secure(drawer: drawer) returned _ }
 }
 
 // A volunteer is checked in for as long as their process keeps this.

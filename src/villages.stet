@@ -17,7 +17,8 @@ pub Refusal is Shown {
 }
 
 pub fn ask(top: Path, village: Name, roles: Skills, urgency: Size, answer_within: Duration) {
-  claim if fails Refusal.has_team(_) { desk.are_teams_secure() }
+  claim if fails Refusal.has_team(_) { desk.is_secure(:teams) }
+  claim if fails Refusal.has_asked(_) { desk.is_secure(:requests) }
 
   // A request replaces no other, and doesn't take over the call of one that was canceled.
   claim before Desk.add_request(_, asking, _) {
@@ -35,7 +36,8 @@ pub fn ask(top: Path, village: Name, roles: Skills, urgency: Size, answer_within
 }
 
 pub fn cancel(top: Path, village: Name) {
-  claim if fails Refusal.has_team(_) { desk.are_teams_secure() }
+  claim if fails Refusal.has_team(_) { desk.is_secure(:teams) }
+  claim if fails Refusal.has_not_asked(_) { desk.is_secure(:requests) }
 
   turn = desk.take_turn(top)
   board = turn.load()
@@ -48,7 +50,7 @@ pub fn cancel(top: Path, village: Name) {
 
 fn refuse_if_staffed(turn: Desk, board: Board, village: Name) {
   if board.teams.has(village) {
-    turn.secure_teams()
+    turn.secure(:teams)
     fail Refusal.has_team(village)
   }
 }

@@ -63,7 +63,7 @@ pub fn serve(top: Path, name: Name, skills: Skills, accepts_any: Bool) -> u8 {
 
   // Nobody is told of a team that a power cut could take back.
   claim before Volunteer.tell(_, standing) {
-    if standing is :assigned(_) { desk.are_teams_secure() }
+    if standing is :assigned(_) { desk.is_secure(:teams) }
   }
 
   var volunteer = check_in(top, name, skills, accepts_any)
@@ -99,12 +99,12 @@ fn Standing.exit_code(self) -> u8? {
 }
 
 fn check_in(top: Path, name: Name, skills: Skills, accepts_any: Bool) -> Volunteer {
-  claim if fails Refusal.is_assigned(_, _, _) { desk.are_teams_secure() }
+  claim if fails Refusal.is_assigned(_, _, _) { desk.is_secure(:teams) }
 
   turn = desk.take_turn(top)
   board = turn.settle()
   if posting_in(board.teams, name) is some(posting) {
-    turn.secure_teams()
+    turn.secure(:teams)
     fail Refusal.is_assigned(name, posting.village, posting.seat.role)
   }
 
@@ -138,7 +138,7 @@ fn Volunteer.hear(edit self, answer: Answer) {
 fn Volunteer.leave(self) -> Standing {
   turn = desk.take_turn(@top)
   if @assignment_on(turn.load()) is some(posting) {
-    turn.secure_teams()
+    turn.secure(:teams)
     return :assigned(posting)
   }
 
@@ -217,7 +217,7 @@ fn Volunteer.use_turn(edit self, take turn: Desk) -> Standing {
     standing = @standing_on(turn.settle())
   }
 
-  if standing is :assigned(_) { turn.secure_teams() }
+  if standing is :assigned(_) { turn.secure(:teams) }
 
   // A call is shown as soon as this turn is over, however long it took.
   rings = @card.rings()
