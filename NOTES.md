@@ -42,8 +42,8 @@
 - A name that's checked in already, or on a team, can't check in. The refusal names the team and the
   role, which is how someone whose terminal died finds out.
 - Someone who leaves after their team was published is still on it, and is told so.
-- A place lasts as long as its process. After a power cut, requests and teams remain, and everyone
-  who was waiting checks in again.
+- A place lasts as long as its process. After a power cut, requests and teams are as any command
+  last reported them, and everyone who was waiting checks in again.
 - A folder is a drill if it has `desk` and the folders requests/, cards/, calls/ and teams/. Any
   other is refused by `open` if it has `desk`, `counters.json` or anything under those four names.
 - Ctrl-Z is ignored. A process that's stopped by SIGSTOP during its turn holds up the drill until

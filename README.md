@@ -58,7 +58,8 @@ program are at the top of src/main.stet.
   that the check means this and is never skipped.
 - **Teams stay.** No command saves over a team's file, removes it, moves it or opens it for writing.
   The teams are synced before a check-in is told where to go, before the status is read, and before
-  a refusal mentions one.
+  a refusal mentions one. So are the requests, before the status is read, and before a village is
+  told that it has or hasn't asked.
 - **Calls are proper.** A new call has a different, qualified person for each role, however they
   were shifted. None of them is on another call or a team, and none starts out as having accepted.
 - **Nobody accepts for anyone else.** The only other thing that's saved in a call's file is that

@@ -94,6 +94,7 @@ pub fn inspect(top: Path, wait: Duration = forever) -> Board {
   lock.lock(wait, shared: true)
   reading = Desk { top, lock }
   reading.secure(:teams)
+  reading.secure(:requests)
   reading.load()
 }
 

@@ -28,7 +28,10 @@ pub fn ask(top: Path, village: Name, roles: Skills, urgency: Size, answer_within
   turn = desk.take_turn(top)
   board = turn.settle()
   refuse_if_staffed(turn, board, village)
-  if board.requests.has(village) { fail Refusal.has_asked(village) }
+  if board.requests.has(village) {
+    turn.secure(:requests)
+    fail Refusal.has_asked(village)
+  }
 
   number = board.counters.request + 1
   turn.add_request(village, Request { number, urgency, roles, answer_within_ms: answer_within })
@@ -42,7 +45,10 @@ pub fn cancel(top: Path, village: Name) {
   turn = desk.take_turn(top)
   board = turn.load()
   refuse_if_staffed(turn, board, village)
-  if not board.requests.has(village) { fail Refusal.has_not_asked(village) }
+  if not board.requests.has(village) {
+    turn.secure(:requests)
+    fail Refusal.has_not_asked(village)
+  }
 
   turn.remove_request(village)
   turn.finish()
