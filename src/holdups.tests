@@ -68,9 +68,14 @@ test "a volunteer misses a call only by staying silent for the whole time after 
   reply: Reply,
   to_answer: Seconds,
   lasts: Seconds,
+  has_inotify: Bool,
 ) with scenarios {
   set_time_limit(120s)
   scenarios.run(program.main, autostart: false, () => {
+    if not has_inotify {
+      main_host().edit_disk(disk => { disk.max_watches = 0 })
+    }
+
     expect run_command("drill open").exit_code == 0
     flag = if reply == :in_advance { " --yes" } else { "" }
     process = start_command("drill check-in ann medic{flag}")
