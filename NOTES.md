@@ -10,6 +10,17 @@
 - **Which wins, a rare skill or a place in line?** Taken as the rare skill. Places decide between
   people whose skills are equally easy to spare.
 - **Does a team ever end?** The spec doesn't say so, so a team lasts for the whole drill.
+- **Should a village that can't be staffed make a skill rare?** Taken as yes. So if one waits for
+  three pilots and there's only one, a ferry gets the only medic as its boat driver and the pilot is
+  spared, though that leaves a clinic without a team. Leaving such villages out would staff the
+  clinic, and spend the pilot.
+- **Should a call wait for a member whose process is in trouble?** Taken as yes, without a limit.
+  If only that process has the trouble, as with a file that its user may not write, the rest of the
+  call waits until it's mended or the member leaves. A limit would check out people who said yes.
+- **May the time to answer go by the wall clock?** Taken as yes. Setting the clock forward checks
+  out whoever is still to answer, and setting it back gives them that much longer.
+- **Do the terminals share one account?** Taken as yes, or else that their umask and group let each
+  write the others' files. The program sets no permissions.
 
 ## Rules that must always hold
 1. Nobody is on two teams.
@@ -38,10 +49,11 @@
   while their process is waiting to show a call or to save a yes, so a crowd, a full disk or a
   damaged file costs nobody their place. Check-ins report such trouble once and keep trying. A
   process that's stopped or hung does miss its call.
-- The time to answer goes by the wall clock, and is at least a second.
+- The time to answer is at least a second.
 - A name that's checked in already, or on a team, can't check in. The refusal names the team and the
   role, which is how someone whose terminal died finds out.
-- Someone who leaves after their team was published is still on it, and is told so.
+- Someone who leaves after their team was published is still on it, and is told so. After a signal
+  they're told only if their process gets a turn within five seconds.
 - A place lasts as long as its process. After a power cut, requests and teams are as any command
   last reported them, and everyone who was waiting checks in again.
 - A folder is a drill if it has `desk` and the folders requests/, cards/, calls/ and teams/. Any
