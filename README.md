@@ -95,4 +95,4 @@ a process's steps come to an end, or that it never panics.
   processes and kills some of them.
 - That a team is whole and outlasts a power cut once anyone has been told of it, and that the others
   keep their places, under simulated kills, power cuts and disk errors. The gate tries every single
-  fault as the last member accepts or declines, and about 500 of 3,600 as a crowd arrives.
+  fault as the last member accepts or declines, and about 500 of 3,750 as a crowd arrives.

@@ -539,6 +539,8 @@ fn with_faulty_answer(accepts: Bool, scene: fn(HostProcess, HostProcess, HostPro
 
     sim.set_max_delay(500ms)
     simulate(() => {
+      // A process is only killed as it does something, so Ann gets a tick before Bob answers.
+      wait(500ms)
       bob.signal(:cont)
       if not accepts { bob.type_text("no\n") }
       wait(200ms)
