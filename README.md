@@ -35,6 +35,15 @@ Ann shifts to the boat to make room for him, and types her answer:
 The exit code is 1 for a refusal or a failure, and 2 for a mistake on the command line. A check-in
 exits with 0 on a team, and otherwise with 3, or by the signal that stopped it.
 
+## Limits
+- **Changing the clock.** The time to answer goes by the wall clock. Setting it forward checks out
+  whoever is still to answer, and setting it back gives them that much longer.
+- **Separate accounts.** The program sets no permissions. The terminals have to share one account,
+  or else a group and a umask that let each write the others' files. That hasn't been tried.
+- **A terminal in trouble.** A call waits, without a limit, for a member whose process can't show it
+  or save their yes, as with a file that its user may not write. The rest of the call waits until
+  that's mended or the member leaves.
+
 ## How it works
 A check-in holds an flock on its card in cards/, so the kernel checks it out however it dies.
 Processes take short turns under a second lock, and whoever has the turn takes every step that's
