@@ -37,7 +37,8 @@ test "villages wait in order of urgency, and then of asking" with scenarios {
     succeed("need Amtali radio")
     succeed("open")
     expect listed("Villages")
-      == "kalapara, urgency 3: medic, boat, boat; teknaf, urgency 0: medic; amtali, urgency 0: radio"
+      == "kalapara, urgency 3: medic, boat, boat; short of medic, boat, boat; "
+        + "teknaf, urgency 0: medic; short of medic; amtali, urgency 0: radio; short of radio"
   })
 }
 
@@ -48,7 +49,7 @@ test "a village asks once, unless it cancels" with scenarios {
     refuse("need TEKNAF boat", `"teknaf" has already asked for a team; cancel that to ask again`)
     succeed("cancel teknaf")
     succeed("need teknaf boat")
-    expect listed("Villages") == "teknaf, urgency 0: boat"
+    expect listed("Villages") == "teknaf, urgency 0: boat; short of boat"
   })
 }
 
@@ -182,6 +183,23 @@ test "the arrival that completes a team sends everyone out" with scenarios {
         2. cy: cook
 
       """
+  })
+}
+
+test "a village is short of the later roles that its people can't be shifted to cover"
+    with scenarios {
+  with_drill(() => {
+    succeed("need amtali medic boat radio boat")
+    succeed("need teknaf radio boat medic")
+    _ = arrive("ann medic boat")
+    expect listed("Villages")
+      == "amtali, urgency 0: medic, boat, radio, boat; short of boat, radio, boat; "
+        + "teknaf, urgency 0: radio, boat, medic; short of radio, medic"
+
+    _ = arrive("bob medic")
+    expect listed("Villages")
+      == "amtali, urgency 0: medic, boat, radio, boat; short of radio, boat; "
+        + "teknaf, urgency 0: radio, boat, medic; short of radio"
   })
 }
 
@@ -453,7 +471,8 @@ test "a call isn't shown once its members are gone, though nobody is left to wit
   with_drill(() => {
     succeed("need teknaf medic")
     arrive("ann medic").signal(:kill)
-    expect listed("Calls") == "" and listed("Villages") == "teknaf, urgency 0: medic"
+    expect listed("Calls") == ""
+    expect listed("Villages") == "teknaf, urgency 0: medic; short of medic"
   })
 }
 

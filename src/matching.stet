@@ -5,7 +5,7 @@ import ./names { Name }
 pub type Candidates = Map<Name, List<Name>>
 
 // Who holds each role so far.
-type Holders = List<Name?>
+pub type Holders = List<Name?>
 
 // A different, qualified person for each role.
 pub spec fn is_team(roles: [Name], candidates: Candidates, people: [Name]) -> Bool {
@@ -158,6 +158,33 @@ pub fn fill(roles: [Name], candidates: Candidates) -> List<Name>? {
   }
 
   people
+}
+
+// Fills as many of the roles as can be filled at once, and returns how many that is. `holders` may
+// start as anything. Those who still fit are kept, so an answer to a similar question saves time.
+pub fn fill_most(roles: [Name], candidates: Candidates, edit holders: Holders) -> Size {
+  earlier = replace(edit holders, List.filled(roles.size, none))
+  var placed = Set<Name>()
+  for at, holder in earlier.first_items(roles.size) {
+    name = holder else continue
+    skills = candidates.get(name) else continue
+    if skills.has(roles[at]) and placed.add(name) { holders[at] = name }
+  }
+
+  var tried = Set<Name>()
+  spec var full = List<Name>()
+  for name, skills in candidates {
+    if placed.has(name) { continue }
+    vacant = make_room(roles, candidates, skills, edit holders, edit tried, proof_only(full)) else {
+      spec full += tried.keys()
+      continue
+    }
+
+    holders[vacant] = name
+    tried = Set()
+  }
+
+  holders.count(holder => holder is not none)
 }
 
 spec fn was_tried(candidates: Candidates, holder: Name?, tried: Set<Name>) -> Bool {

@@ -36,16 +36,53 @@ fn every_team(roles: [Skill], people: People, taken: [Int]) -> List<List<Int>> {
   teams
 }
 
-test "finds the team that's nearest the front, whenever there is one" (
-  roles: Roles,
-  people: People,
-) {
+fn numbered(people: People) -> Candidates {
   var candidates = Candidates()
   for person, skills in people {
     candidates[names.parse("{person}")] = skills.map(skill => names.parse(skill.name))
   }
 
-  found = fill(roles.map(role => names.parse(role.name)), candidates)
+  candidates
+}
+
+test "finds the team that's nearest the front, whenever there is one" (
+  roles: Roles,
+  people: People,
+) {
+  found = fill(roles.map(role => names.parse(role.name)), numbered(people))
   members = found?.map(name => name.to_int() else panic("each name is a number")).sorted()
   expect members == every_team(roles, people, []).min()
+}
+
+// Tries each person in the first role, and leaving it vacant.
+fn most(roles: [Skill], people: People, taken: [Int]) -> Int {
+  role = roles.first() else return 0
+  var best = most(roles[1..], people, taken)
+  for person, skills in people {
+    if skills.has(role) and not taken.has(person) {
+      best = max(best, 1 + most(roles[1..], people, taken + [person]))
+    }
+  }
+
+  best
+}
+
+type Person = Int where 0 <= it <= 7
+
+test "fills as many roles as any arrangement does, whatever it starts from" (
+  roles: Roles,
+  people: People,
+  earlier: List<Person?>,
+) {
+  candidates = numbered(people)
+  var holders: Holders = earlier.map(holder => holder.map(person => names.parse("{person}")))
+  filled = fill_most(roles.map(role => names.parse(role.name)), candidates, edit holders)
+  expect filled == most(roles, people, []) and holders.size == roles.size
+  expect holders.count(holder => holder is not none) == filled
+
+  for at, holder in holders {
+    name = holder else continue
+    expect candidates.get(name)?.has(names.parse(roles[at].name)) == true
+    expect holders.find(holder) == at
+  }
 }

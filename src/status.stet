@@ -1,16 +1,14 @@
 // The board, as people read it.
 import ./board { Board }
+import ./matching { Candidates, Holders }
+import ./names { Name }
 import ./records { Roster }
+import ./sparing
 
 pub fn report(found: Board) -> Text {
   board = found.without_failed_calls()
   teams = board.teams.map((village, roster) => "{village}: {lineup(roster)}")
   calls = board.calls.map((village, roster) => "{roster.call} for {village}: {answers(roster)}")
-  villages = board.waiting_villages().map(village => {
-    request = board.request_of(village)
-    "{village}, urgency {request.urgency}: {request.roles.join(", ")}"
-  })
-
   volunteers = board.free_cards()
     .entry_list()
     .sorted_by(entry => entry.value.place)
@@ -18,8 +16,40 @@ pub fn report(found: Board) -> Text {
 
   section("Teams", teams)
     + section("Calls", calls)
-    + section("Villages waiting", villages)
+    + section("Villages waiting", needs(board))
     + section("Volunteers waiting", volunteers)
+}
+
+fn needs(board: Board) -> List<Text> {
+  free = sparing.rank(board.free_cards(), [])
+  var lines = List<Text>(), holders = Holders()
+  for village in board.waiting_villages() {
+    request = board.request_of(village)
+    var line = "{village}, urgency {request.urgency}: {request.roles.join(", ")}"
+    short = short_of(request.roles, free, edit holders)
+    if not short.is_empty() { line += "; short of {short.join(", ")}" }
+    lines.push(line)
+  }
+
+  lines
+}
+
+// Adds the roles one by one, and names each that doesn't raise the most that can be filled at once.
+// Such a role makes no difference to those after it, so it's taken out again.
+fn short_of(roles: [Name], free: Candidates, edit holders: Holders) -> List<Name> {
+  var wanted = List<Name>(), short = List<Name>()
+  var most = 0
+  for role in roles {
+    wanted.push(role)
+    if matching.fill_most(wanted, free, edit holders) > most {
+      most += 1
+    } else {
+      _ = wanted.pop()
+      short.push(role)
+    }
+  }
+
+  short
 }
 
 pub fn lineup(roster: Roster) -> Text {

@@ -77,7 +77,7 @@ Teams:
   kalapara: ann (medic), di (boat)
 Calls: none
 Villages waiting:
-  teknaf, urgency 0: radio
+  teknaf, urgency 0: radio; short of radio
 Volunteers waiting: none
 END
 started=""
