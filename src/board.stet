@@ -1,4 +1,5 @@
 // A drill at one moment, and the rules for what happens next. Nothing here touches a file.
+import ./holds
 import ./matching
 import ./names { Name }
 import ./records { Card, Counters, Request, Roster, Seat }
@@ -220,13 +221,21 @@ pub fn Board.next_step(self, now: Moment) -> Step? {
   villages = @waiting_villages()
   wanted = villages.flat_map(village => copy @request_of(village).roles)
   candidates = sparing.rank(free, wanted)
+  holding = @holding_requests(now)
+  var holders = matching.Holders()
   for village in villages {
     roles = @request_of(village).roles
     prove every people: List<Name> {
       if could_fill(self, roles, people) { matching.is_team(roles, candidates, people) }
     }
 
-    seats = seats_for(roles, candidates, free) else continue
+    var people = matching.fill(roles, candidates) else continue
+    held = held_ahead_of(@request_of(village), holding)
+    if not held.is_empty() {
+      people = holds.fill(roles, held, candidates, edit holders) else continue
+    }
+
+    seats = seats_for(roles, people, free)
     return :call(village, Roster { call: @counters.call + 1, called_at: now, seats })
   }
 
@@ -335,6 +344,19 @@ pub fn Board.waiting_villages(self) -> List<Name> {
     .sorted_by(village => (-@request_of(village).urgency, @request_of(village).number))
 }
 
+// The requests of the waiting villages whose holds are running, in the order that they're served.
+pub fn Board.holding_requests(self, now: Moment) -> List<Request> {
+  @requests.keys()
+    .filter(village => not @calls.has(village) and not @teams.has(village))
+    .map(village => copy @request_of(village))
+    .filter(request => request.hold_left(now) is not none)
+    .sorted_by(request => (-request.urgency, request.number))
+}
+
+pub fn held_ahead_of(request: Request, holding: [Request]) -> List<Name> {
+  holding.filter(other => other.is_ahead_of(request)).flat_map(other => copy other.roles)
+}
+
 pub fn Board.request_of(self, village: Name) -> read Request {
   @requests.get(village) else panic("the village has a request")
 }
@@ -343,26 +365,7 @@ pub fn Board.call_of(self, village: Name) -> read Roster {
   @calls.get(village) else panic("the village has a call")
 }
 
-fn seats_for(roles: [Name], candidates: matching.Candidates, free: Map<Name, Card>) -> List<Seat>? {
-  proved require every name, skills in candidates {
-    free.get(name) is some(card) and card.skills == skills
-  }
-
-  claim if result is some(seats) {
-    seats.size == roles.size and has_no_repeats(seats) and every at in 0..seats.size {
-      seats[at].role == roles[at]
-        and not seats[at].has_accepted
-        and free.get(seats[at].name) is some(card)
-        and card.place == seats[at].place
-        and card.skills.has(roles[at])
-    }
-  }
-
-  claim if result is none {
-    every people: List<Name> { not matching.is_team(roles, candidates, people) }
-  }
-
-  people = try matching.fill(roles, candidates)
+fn seats_for(roles: [Name], people: [Name], free: Map<Name, Card>) -> List<Seat> {
   List.filled_by(roles.size, at => {
     card = free.get(people[at]) else panic("every candidate has a card")
     Seat { role: roles[at], name: people[at], place: card.place, has_accepted: false }

@@ -144,6 +144,71 @@ test "a call that couldn't make a proper team is withdrawn, though everyone has 
   expect board.next_step(noon) == :withdraw("kalapara")
 }
 
+fn Board.hold(edit self, village: Name, time: Duration) {
+  edit request = @requests.get(village) else panic("it has asked")
+  request.holds_until = noon + time
+}
+
+// Kalapara holds for a medic and a pilot until one o'clock, and a ferry behind it needs a boat.
+fn board_with_hold() -> Board {
+  var board = Board {}
+  board.ask("ferry", 1, "boat")
+  board.ask("kalapara", 9, "medic pilot")
+  board.hold("kalapara", 1h)
+  board.arrive("ann", "medic boat")
+  board
+}
+
+test "nobody in particular is held" {
+  var board = board_with_hold()
+  expect board.next_step(noon) is none
+
+  board.arrive("bob", "medic radio")
+  board.settle()
+  expect listed(board.calls) == "ferry: ann"
+}
+
+test "a hold ends at its very moment" {
+  board = board_with_hold()
+  expect board.next_step(noon + 1h - 1us) is none
+  expect board.next_step(noon + 1h) is some(:call("ferry", _))
+}
+
+test "a hold keeps nobody from a village that's more urgent, or as urgent and asked earlier" {
+  var board = Board {}
+  board.ask("earlier", 5, "medic")
+  board.ask("kalapara", 5, "medic medic medic medic pilot")
+  board.ask("later", 5, "medic")
+  board.ask("urgent", 6, "medic")
+  board.hold("kalapara", 1h)
+  for name in name_list("ann bob cy") { board.arrive(name, "medic") }
+  board.settle()
+  expect listed(board.calls) == "urgent: ann, earlier: bob"
+}
+
+test "the holding villages' roles are counted together" {
+  var board = board_with_hold()
+  board.ask("amtali", 5, "medic pilot")
+  board.hold("amtali", 1h)
+  board.arrive("bob", "medic radio")
+  expect board.next_step(noon) is none
+}
+
+test "a village holds nobody else while its call is open, and holds again if that fails" {
+  var board = board_with_hold()
+  board.arrive("bob", "pilot")
+  board.settle()
+  if each(true, false) {
+    board.arrive("cy", "medic boat")
+    board.settle()
+    expect listed(board.calls) == "kalapara: ann bob, ferry: cy"
+  } else {
+    _ = board.cards.swap_remove("bob")
+    board.settle()
+    expect board.calls.is_empty()
+  }
+}
+
 type Urgency = Size where it <= 2
 
 // Everyone checks in, and then all the villages ask at once. A Board has no order to rely on, so
@@ -162,6 +227,7 @@ fn settled_board(free: [Waiting], needs: [Need]) -> Board {
       urgency: need.urgency,
       roles,
       answer_within_ms: 1m,
+      holds_until: if need.is_holding { noon + 1h } else { none },
     }
   }
 
@@ -181,17 +247,32 @@ fn in_order(asked: [(Urgency, Few)]) -> List<Need> {
   })
 }
 
-test "the villages and people that are called are those that the model calls" (
-  people: [Few; 7],
-  asked: [(Urgency, Few); 3],
-) {
-  free = in_line(people[..each(3, 5, 7)])
-  needs = in_order(asked)
+fn check_against_model(free: [Waiting], needs: [Need]) {
   calls = settled_board(free, needs).calls.map((village, roster) => {
     Choice { village, places: roster.seats.map(seat => Int(seat.place)).sorted() }
   })
 
   expect calls == choosing.expected_calls(free, needs)
+}
+
+test "the villages and people that are called are those that the model calls" (
+  people: [Few; 7],
+  asked: [(Urgency, Few); 3],
+) {
+  check_against_model(in_line(people[..each(3, 5, 7)]), in_order(asked))
+}
+
+test "so are those that are called while villages hold" (
+  people: [Few; 6],
+  asked: [(Urgency, Few); 3],
+  holding: [Bool; 3],
+  first_held: Few,
+) {
+  var needs = in_order(asked)
+  for at, edit need in needs { need.is_holding = holding[at] }
+
+  stuck = Need { village: "stuck", urgency: 2, roles: first_held + [:pilot], is_holding: true }
+  check_against_model(in_line(people[..each(3..=6)]), [stuck] + needs)
 }
 
 test "nobody is sent in place of someone who has fewer skills to lose, or the same and came first" (

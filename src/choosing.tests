@@ -1,9 +1,12 @@
 // A slow, plain model of who is called, written from NOTES.md. It shares no code with the program.
-pub type Skill = medic | boat | radio
-pub type Few = List<Skill> where 1 <= it.size <= 3
+pub type Skill = medic | boat | radio | pilot
+
+// No pilot is ever drawn, so a test can add one to a village that it wants left waiting.
+type Common = Skill where it != :pilot
+pub type Few = List<Common> where 1 <= it.size <= 3
 
 pub data Waiting { place: Int, skills: List<Skill> }
-pub data Need { village: Text, urgency: Size, roles: List<Skill> }
+pub data Need { village: Text, urgency: Size, roles: List<Skill>, is_holding: Bool = false }
 
 // The members are given by their places, from the lowest.
 pub data Choice { village: Text, places: List<Int> }
@@ -38,15 +41,52 @@ fn every_team(roles: [Skill], free: [Waiting]) -> List<List<Waiting>> {
   })
 }
 
-// The calls that are due, in order. `needs` are in the order that they were made.
+// The most of these roles that could be filled at once. It tries each person in the first role, and
+// leaving that vacant.
+pub fn most(roles: [Skill], free: [Waiting]) -> Int {
+  role = roles.first() else return 0
+  var best = 0
+  for person in free.filter(person => person.skills.has(role)) {
+    best = max(best, 1 + most(roles[1..], free.filter(other => other != person)))
+    if best == min(roles.size, free.size) { return best }
+  }
+
+  max(best, most(roles[1..], free))
+}
+
+// `needs` are those of the waiting villages, in the order that they were made.
+pub fn held_ahead_of(need: Need, needs: [Need]) -> List<Skill> {
+  var held = List<Skill>(), is_earlier = true
+  for other in needs {
+    if other == need { is_earlier = false }
+    is_ahead = other.urgency > need.urgency or (other.urgency == need.urgency and is_earlier)
+    if is_ahead and other.is_holding { held += other.roles }
+  }
+
+  held
+}
+
+fn allowed_teams(need: Need, free: [Waiting], needs: [Need]) -> List<List<Waiting>> {
+  held = held_ahead_of(need, needs)
+  before = most(held, free)
+  every_team(need.roles, free)
+    .filter(team => most(held, free.filter(person => not team.has(person))) == before)
+}
+
+// The calls that are due, in order.
 pub fn expected_calls(free: [Waiting], needs: [Need]) -> List<Choice> {
-  possible = needs.filter(need => not every_team(need.roles, free).is_empty())
+  possible = needs.filter(need => not allowed_teams(need, free, needs).is_empty())
   need = possible.first_where(need => possible.all(other => other.urgency <= need.urgency))
     else return []
 
-  team = every_team(need.roles, free).min_by(team => {
-    team.sum(member => free.count(other => is_sent_before(other, member, free, needs)))
-  }) else panic("the village can be staffed")
+  allowed = allowed_teams(need, free, needs)
+  order = free.sorted_by(person => free.count(other => is_sent_before(other, person, free, needs)))
+  var team = List<Waiting>()
+  for person in order {
+    if allowed.any(one => one.has(person) and team.all(taken => one.has(taken))) {
+      team.push(person)
+    }
+  }
 
   choice = Choice { village: need.village, places: team.map(member => member.place).sorted() }
   others = free.filter(person => not team.has(person))

@@ -99,8 +99,9 @@ type Command =
   | status                                        // show the teams, and who is still waiting
 
 data Need {
-  urgency: Size = 0,               // a higher number is served first
-  answer_within: AnswerTime = 2m,  // how long the people who are called have to accept
+  urgency: Size = 0,         // a higher number is served first
+  answer_within: Time = 2m,  // how long the people who are called have to accept
+  hold: Time?,               // how long to keep the people that it needs from villages behind it
 }
 
 data CheckIn {
@@ -108,7 +109,7 @@ data CheckIn {
 }
 
 type Words = List<Text> where it.size > 0
-type AnswerTime = Duration where it >= 1s, "has to be at least 1s"
+type Time = Duration where it >= 1s, "has to be at least 1s"
 
 Muster is cli.Cli { drill as "DRILL", command as "COMMAND" }
 
@@ -117,6 +118,7 @@ CheckIn is cli.Cli { yes as "-y --yes" }
 Need is cli.Cli {
   urgency as "--urgency N"
   answer_within as "--answer-within TIME"
+  hold as "--hold TIME"
 }
 
 fn parse_all(words: Words) -> List<Name> { words.map(word => names.parse(word)) }
@@ -124,8 +126,8 @@ fn parse_all(words: Words) -> List<Name> { words.map(word => names.parse(word)) 
 fn run(top: Path, command: Command) -> u8 {
   match command {
     :open => desk.create(top)
-    :need(village, roles, need) =>
-      villages.ask(top, names.parse(village), parse_all(roles), need.urgency, need.answer_within)
+    :need(village, roles, Need { urgency, answer_within, hold }) =>
+      villages.ask(top, names.parse(village), parse_all(roles), urgency, answer_within, hold)
     :cancel(village) => villages.cancel(top, names.parse(village))
     :check_in(name, skills, options) =>
       return volunteer.serve(top, names.parse(name), parse_all(skills), options.yes)

@@ -1,8 +1,9 @@
 // Fits people to roles, shifting those who have several skills to make room for the others.
 import ./names { Name }
 
-// Each person's skills, with the people who should be taken first at the front.
-pub type Candidates = Map<Name, List<Name>>
+// Each person's skills, with the people who should be taken first at the front. A skill is usually
+// a name, but it can be anything that tells one kind of role from another.
+pub type Candidates<S = Name> = Map<Name, List<S>>
 
 // Who holds each role so far.
 pub type Holders = List<Name?>
@@ -33,7 +34,11 @@ pub spec fn passes_nobody_over(roles: [Name], candidates: Candidates, people: [N
   }
 }
 
-spec fn is_lineup(roles: [Name], candidates: Candidates, holders: [Name?]) -> Bool {
+spec fn is_lineup<S: Key + Copy + Owned>(
+  roles: [S],
+  candidates: Candidates<S>,
+  holders: [Name?],
+) -> Bool {
   holders.size == roles.size
     and (every at in 0..holders.size {
       if holders[at] is some(name) {
@@ -47,13 +52,22 @@ spec fn is_lineup(roles: [Name], candidates: Candidates, holders: [Name?]) -> Bo
     })
 }
 
-spec fn has_only(candidates: Candidates, name: Name, allowed: [Name]) -> Bool {
+spec fn has_only<S: Key + Copy + Owned>(
+  candidates: Candidates<S>,
+  name: Name,
+  allowed: [S],
+) -> Bool {
   candidates.get(name) is some(skills) and every skill in skills { allowed.has(skill) }
 }
 
 // Each role that needs one of the `full` skills is held by someone who has no other kind. So those
 // holders can only trade places, which makes room for nobody.
-spec fn are_full(roles: [Name], candidates: Candidates, holders: [Name?], full: [Name]) -> Bool {
+spec fn are_full<S: Key + Copy + Owned>(
+  roles: [S],
+  candidates: Candidates<S>,
+  holders: [Name?],
+  full: [S],
+) -> Bool {
   holders.size == roles.size and every at in 0..roles.size {
     if full.has(roles[at]) {
       holders[at] is some(name) and has_only(candidates, name, full)
@@ -162,7 +176,11 @@ pub fn fill(roles: [Name], candidates: Candidates) -> List<Name>? {
 
 // Fills as many of the roles as can be filled at once, and returns how many that is. `holders` may
 // start as anything. Those who still fit are kept, so an answer to a similar question saves time.
-pub fn fill_most(roles: [Name], candidates: Candidates, edit holders: Holders) -> Size {
+pub fn fill_most<S: Key + Copy + Owned>(
+  roles: [S],
+  candidates: Candidates<S>,
+  edit holders: Holders,
+) -> Size {
   earlier = replace(edit holders, List.filled(roles.size, none))
   var placed = Set<Name>()
   for at, holder in earlier.first_items(roles.size) {
@@ -171,8 +189,8 @@ pub fn fill_most(roles: [Name], candidates: Candidates, edit holders: Holders) -
     if skills.has(roles[at]) and placed.add(name) { holders[at] = name }
   }
 
-  var tried = Set<Name>()
-  spec var full = List<Name>()
+  var tried = Set<S>()
+  spec var full = List<S>()
   for name, skills in candidates {
     if placed.has(name) { continue }
     vacant = make_room(roles, candidates, skills, edit holders, edit tried, proof_only(full)) else {
@@ -187,18 +205,22 @@ pub fn fill_most(roles: [Name], candidates: Candidates, edit holders: Holders) -
   holders.count(holder => holder is not none)
 }
 
-spec fn was_tried(candidates: Candidates, holder: Name?, tried: Set<Name>) -> Bool {
+spec fn was_tried<S: Key + Copy + Owned>(
+  candidates: Candidates<S>,
+  holder: Name?,
+  tried: Set<S>,
+) -> Bool {
   holder is some(name)
     and candidates.get(name) is some(skills)
     and every skill in skills { tried.has(skill) }
 }
 
-spec fn is_searched(
-  roles: [Name],
-  candidates: Candidates,
+spec fn is_searched<S: Key + Copy + Owned>(
+  roles: [S],
+  candidates: Candidates<S>,
   holders: [Name?],
-  before: Set<Name>,
-  tried: Set<Name>,
+  before: Set<S>,
+  tried: Set<S>,
 ) -> Bool {
   holders.size == roles.size and every at in 0..roles.size {
     if tried.has(roles[at]) and not before.has(roles[at]) {
@@ -209,13 +231,13 @@ spec fn is_searched(
 
 // Returns a vacant role for someone who has these skills. If there's none, it vacates one by moving
 // its holder to another role, whose holder may have to move in turn.
-fn make_room(
-  roles: [Name],
-  candidates: Candidates,
-  skills: [Name],
+fn make_room<S: Key + Copy + Owned>(
+  roles: [S],
+  candidates: Candidates<S>,
+  skills: [S],
   edit holders: Holders,
-  edit tried: Set<Name>,
-  full: ProofOnly<List<Name>>,
+  edit tried: Set<S>,
+  full: ProofOnly<List<S>>,
 ) -> Size? {
   proved require is_lineup(roles, candidates, holders)
   proved require are_full(roles, candidates, holders, full)

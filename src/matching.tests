@@ -1,6 +1,6 @@
 // Each person is written as a name and then their skills, as in "ann medic boat".
 fn fill_from(roles: Str, people: [Str]) -> Text? {
-  var candidates = Candidates()
+  var candidates = Candidates<Name>()
   for person in people {
     words = person.words().map(word => names.parse(word))
     candidates[words[0]] = copy words[1..]
@@ -37,7 +37,7 @@ fn every_team(roles: [Skill], people: People, taken: [Int]) -> List<List<Int>> {
 }
 
 fn numbered(people: People) -> Candidates {
-  var candidates = Candidates()
+  var candidates = Candidates<Name>()
   for person, skills in people {
     candidates[names.parse("{person}")] = skills.map(skill => names.parse(skill.name))
   }

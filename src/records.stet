@@ -9,7 +9,13 @@ pub type Skills = List<Name> where it.size > 0, "needs at least one skill"
 pub data Card { place: Size, skills: Skills }
 
 // A village's need for a team. A role is a skill, and is listed once for each person.
-pub data Request { number: Size, urgency: Size, roles: Skills, answer_within_ms: time.Milliseconds }
+pub data Request {
+  number: Size,
+  urgency: Size,
+  roles: Skills,
+  answer_within_ms: time.Milliseconds,
+  holds_until: Moment? = none,
+}
 
 pub data Seat { role: Name, name: Name, place: Size, has_accepted: Bool }
 
@@ -23,6 +29,16 @@ pub Card is Json { is_saved = true }
 pub Request is Json { is_saved = true }
 pub Roster is Json { is_saved = true }
 pub Counters is Json { is_saved = true }
+
+// The time that's left of its hold, if one is running.
+pub fn Request.hold_left(self, now: Moment) -> Duration? {
+  until = try @holds_until
+  if now < until { until - now } else { none }
+}
+
+pub fn Request.is_ahead_of(self, other: Request) -> Bool {
+  (-@urgency, @number) < (-other.urgency, other.number)
+}
 
 pub fn Roster.seat_of(self, name: Name) -> read Seat? {
   @seats.first_where(seat => seat.name == name)

@@ -30,7 +30,7 @@ pub fn rank(free: Map<Name, Card>, wanted: [Name]) -> Candidates {
   surplus = surplus_by_skill(free, wanted)
   order = free.map((name, card) => (loss(card, surplus), card.place, copy name)).sorted()
 
-  var ranked = Candidates()
+  var ranked = Candidates<Name>()
   for (_, _, name) in order {
     card = free.get(name) else panic("each name came from a card")
     ranked[name] = card.skills

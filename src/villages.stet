@@ -16,7 +16,14 @@ pub Refusal is Shown {
   }
 }
 
-pub fn ask(top: Path, village: Name, roles: Skills, urgency: Size, answer_within: Duration) {
+pub fn ask(
+  top: Path,
+  village: Name,
+  roles: Skills,
+  urgency: Size,
+  answer_within: Duration,
+  hold: Duration? = none,
+) {
   claim if fails Refusal.has_team(_) { desk.is_secure(:teams) }
   claim if fails Refusal.has_asked(_) { desk.is_secure(:requests) }
 
@@ -34,7 +41,9 @@ pub fn ask(top: Path, village: Name, roles: Skills, urgency: Size, answer_within
   }
 
   number = board.counters.request + 1
-  turn.add_request(village, Request { number, urgency, roles, answer_within_ms: answer_within })
+  holds_until = from_now(hold)
+  request = Request { number, urgency, roles, answer_within_ms: answer_within, holds_until }
+  turn.add_request(village, request)
   turn.finish()
 }
 
@@ -53,6 +62,8 @@ pub fn cancel(top: Path, village: Name) {
   turn.remove_request(village)
   turn.finish()
 }
+
+fn from_now(time: Duration?) -> Moment? { Clock.now() + try time }
 
 fn refuse_if_staffed(turn: Desk, board: Board, village: Name) {
   if board.teams.has(village) {
