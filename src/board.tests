@@ -1,4 +1,5 @@
 import ./choosing { Choice, Few, Need, Waiting, spelled }
+import ./status
 
 const noon = Moment.from_seconds(1_800_000_000)
 
@@ -248,11 +249,22 @@ fn in_order(asked: [(Urgency, Few)]) -> List<Need> {
 }
 
 fn check_against_model(free: [Waiting], needs: [Need]) {
-  calls = settled_board(free, needs).calls.map((village, roster) => {
+  board = settled_board(free, needs)
+  calls = board.calls.map((village, roster) => {
     Choice { village, places: roster.seats.map(seat => Int(seat.place)).sorted() }
   })
 
   expect calls == choosing.expected_calls(free, needs)
+
+  // Each village that's left waiting is short of something, and the status says what.
+  left = free.filter(person => not calls.any(call => call.places.has(person.place)))
+  waiting = needs.filter(need => not calls.any(call => call.village == need.village))
+  shown = status.report(board, noon).lines().map(line => copy line)
+  for need in waiting {
+    line = shown.first_where(line => line.starts_with("  {need.village}, ")) else panic("it waits")
+    short = choosing.short_of(need, left, waiting).map(skill => skill.name)
+    expect line.ends_with("; short of {short.join(", ")}")
+  }
 }
 
 test "the villages and people that are called are those that the model calls" (

@@ -43,7 +43,7 @@ fn every_team(roles: [Skill], free: [Waiting]) -> List<List<Waiting>> {
 
 // The most of these roles that could be filled at once. It tries each person in the first role, and
 // leaving that vacant.
-pub fn most(roles: [Skill], free: [Waiting]) -> Int {
+fn most(roles: [Skill], free: [Waiting]) -> Int {
   role = roles.first() else return 0
   var best = 0
   for person in free.filter(person => person.skills.has(role)) {
@@ -55,7 +55,7 @@ pub fn most(roles: [Skill], free: [Waiting]) -> Int {
 }
 
 // `needs` are those of the waiting villages, in the order that they were made.
-pub fn held_ahead_of(need: Need, needs: [Need]) -> List<Skill> {
+fn held_ahead_of(need: Need, needs: [Need]) -> List<Skill> {
   var held = List<Skill>(), is_earlier = true
   for other in needs {
     if other == need { is_earlier = false }
@@ -64,6 +64,16 @@ pub fn held_ahead_of(need: Need, needs: [Need]) -> List<Skill> {
   }
 
   held
+}
+
+pub fn short_of(need: Need, free: [Waiting], needs: [Need]) -> List<Skill> {
+  var roles = held_ahead_of(need, needs), short = List<Skill>()
+  for role in need.roles {
+    if most(roles + [role], free) == most(roles, free) { short.push(role) }
+    roles.push(role)
+  }
+
+  short
 }
 
 fn allowed_teams(need: Need, free: [Waiting], needs: [Need]) -> List<List<Waiting>> {

@@ -131,7 +131,7 @@ fn run(top: Path, command: Command) -> u8 {
     :cancel(village) => villages.cancel(top, names.parse(village))
     :check_in(name, skills, options) =>
       return volunteer.serve(top, names.parse(name), parse_all(skills), options.yes)
-    :status => io.write_stdout(status.report(desk.inspect(top)))
+    :status => io.write_stdout(status.report(desk.inspect(top), Clock.now()))
   }
 
   0

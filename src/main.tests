@@ -1,8 +1,8 @@
 // These tests run the real main, as several processes on one simulated machine.
 import sim
 import server/scenarios {
-  CommandResult, HostProcess, check_all_or_nothing, check_concurrent, main_host, power_loss,
-  read_file, remove_file, run_command, set_disk_fault, start_command, wait, write_file,
+  CommandResult, HostProcess, check_all_or_nothing, check_concurrent, main_host, move_clock,
+  power_loss, read_file, remove_file, run_command, set_disk_fault, start_command, wait, write_file,
 }
 
 fn with_drill(scene: fn()) {
@@ -239,6 +239,41 @@ test "a killed check-in isn't called, and a new one joins the back of the line" 
     succeed("cancel kalapara")
     _ = arrive("ann medic")
     expect listed("Volunteers") == "2. bob: boat; 3. cy: radio; 4. ann: medic"
+  })
+}
+
+test "the status shows a running hold's minutes, rounded up" with scenarios {
+  with_drill(() => {
+    succeed("need kalapara medic --hold 2h")
+    for (passed, shown) in [(0s, "120m"), (59s, "120m"), (2s, "119m"), (118m + 58s, "1m")] {
+      move_clock(passed)
+      expect listed("Villages") == "kalapara, urgency 0: medic; holding {shown}; short of medic"
+    }
+
+    move_clock(1s)
+    expect listed("Villages") == "kalapara, urgency 0: medic; short of medic"
+  })
+}
+
+test "someone who's kept for a holding village is told nothing, and goes there" with scenarios {
+  with_drill(() => {
+    succeed("need Kalapara medic boat boat --urgency 9 --hold 30m")
+    succeed("need Clinic medic")
+    ann = arrive("Ann medic --yes")
+    expect ann.stdout() == "ann is checked in at place 1, and waiting for a team.\n"
+    expect run_command("drill status").stdout == """
+      Teams: none
+      Calls: none
+      Villages waiting:
+        kalapara, urgency 9: medic, boat, boat; holding 30m; short of boat, boat
+        clinic, urgency 0: medic; short of medic
+      Volunteers waiting:
+        1. ann: medic
+
+      """
+
+    for name in ["bob", "cy"] { _ = arrive("{name} boat --yes") }
+    expect listed("Teams") == "kalapara: ann (medic), bob (boat), cy (boat)"
   })
 }
 

@@ -1,11 +1,11 @@
 // The board, as people read it.
-import ./board { Board }
+import ./board { Board, held_ahead_of }
 import ./matching { Candidates, Holders }
 import ./names { Name }
 import ./records { Roster }
 import ./sparing
 
-pub fn report(found: Board) -> Text {
+pub fn report(found: Board, now: Moment) -> Text {
   board = found.without_failed_calls()
   teams = board.teams.map((village, roster) => "{village}: {lineup(roster)}")
   calls = board.calls.map((village, roster) => "{roster.call} for {village}: {answers(roster)}")
@@ -16,17 +16,20 @@ pub fn report(found: Board) -> Text {
 
   section("Teams", teams)
     + section("Calls", calls)
-    + section("Villages waiting", needs(board))
+    + section("Villages waiting", needs(board, now))
     + section("Volunteers waiting", volunteers)
 }
 
-fn needs(board: Board) -> List<Text> {
+fn needs(board: Board, now: Moment) -> List<Text> {
   free = sparing.rank(board.free_cards(), [])
+  holding = board.holding_requests(now)
   var lines = List<Text>(), holders = Holders()
   for village in board.waiting_villages() {
     request = board.request_of(village)
     var line = "{village}, urgency {request.urgency}: {request.roles.join(", ")}"
-    short = short_of(request.roles, free, edit holders)
+    if request.hold_left(now) is some(left) { line += "; holding {left.round_up(1m) / 1m}m" }
+
+    short = short_of(request.roles, held_ahead_of(request, holding), free, edit holders)
     if not short.is_empty() { line += "; short of {short.join(", ")}" }
     lines.push(line)
   }
@@ -34,11 +37,16 @@ fn needs(board: Board) -> List<Text> {
   lines
 }
 
-// Adds the roles one by one, and names each that doesn't raise the most that can be filled at once.
-// Such a role makes no difference to those after it, so it's taken out again.
-fn short_of(roles: [Name], free: Candidates, edit holders: Holders) -> List<Name> {
-  var wanted = List<Name>(), short = List<Name>()
-  var most = 0
+// Adds the roles to the held ones, one by one, and names each that doesn't raise the most that can
+// be filled at once. Such a role makes no difference to those after it, so it's taken out again.
+fn short_of(
+  roles: [Name],
+  take held: List<Name>,
+  free: Candidates,
+  edit holders: Holders,
+) -> List<Name> {
+  var wanted = held, short = List<Name>()
+  var most = matching.fill_most(wanted, free, edit holders)
   for role in roles {
     wanted.push(role)
     if matching.fill_most(wanted, free, edit holders) > most {
