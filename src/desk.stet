@@ -3,7 +3,7 @@
 //   desk                   locked for the moment that it takes to read or change the rest,
 //                          and stamped with the time whenever someone looks for steps to take
 //   counters.json          the last place, request and call that were given out
-//   requests/VILLAGE.json  what a village needs
+//   requests/VILLAGE.json  what a village needs, and until when it holds people
 //   cards/NAME.json        a check-in, which lasts only while its process holds a lock on the file,
 //                          and whose time to answer a call runs from when the file was last touched
 //   calls/VILLAGE.json     the people who have been asked to go, and which of them have accepted
@@ -290,6 +290,10 @@ pub fn Desk.add_request(self, village: Name, request: Request) {
   claim before io.save(path, _, _) { is_counters(path) or is_in(path, :requests) }
 
   @save_counters(Counters { ..@read_counters(), request: request.number })
+  @save_request(village, request)
+}
+
+pub fn Desk.save_request(self, village: Name, request: Request) {
   io.save(@path(:requests, village), encode(request))
 }
 

@@ -61,7 +61,7 @@ claim before desk.Desk.publish(_, village) {
 // say just what they may save.
 claim never uses io.save except [
   desk.Desk.save_call,
-  desk.Desk.add_request,
+  desk.Desk.save_request,
   desk.Desk.save_counters,
 ]
 
@@ -95,6 +95,8 @@ type Command =
   | open                                          // start a drill in the folder DRILL
   | need(village: Text, roles: Words, Need)       // ask for a team, with a skill for each member
   | cancel(village: Text)                         // take back a village's request
+  | hold(village: Text, time: Time)               // keep people for a village for TIME from now
+  | release(village: Text)                        // end a village's hold
   | check_in(name: Text, skills: Words, CheckIn)  // wait to be called for a team
   | status                                        // show the teams, and who is still waiting
 
@@ -129,6 +131,8 @@ fn run(top: Path, command: Command) -> u8 {
     :need(village, roles, Need { urgency, answer_within, hold }) =>
       villages.ask(top, names.parse(village), parse_all(roles), urgency, answer_within, hold)
     :cancel(village) => villages.cancel(top, names.parse(village))
+    :hold(village, time) => villages.set_hold(top, names.parse(village), time)
+    :release(village) => villages.set_hold(top, names.parse(village), none)
     :check_in(name, skills, options) =>
       return volunteer.serve(top, names.parse(name), parse_all(skills), options.yes)
     :status => io.write_stdout(status.report(desk.inspect(top), Clock.now()))

@@ -1,4 +1,4 @@
-// A village asks for a team, or takes its request back.
+// A village asks for a team, holds people for it, or takes its request back.
 import ./board { Board }
 import ./desk { Desk }
 import ./names { Name }
@@ -52,15 +52,31 @@ pub fn cancel(top: Path, village: Name) {
   claim if fails Refusal.has_not_asked(_) { desk.is_secure(:requests) }
 
   turn = desk.take_turn(top)
+  _ = open_request(turn, village)
+  turn.remove_request(village)
+  turn.finish()
+}
+
+// Starts or replaces the village's hold, or ends it if there's no time. The request is saved even
+// if that changes nothing, since a `release` that was killed may not have reached the disk.
+pub fn set_hold(top: Path, village: Name, time: Duration?) {
+  claim if fails Refusal.has_team(_) { desk.is_secure(:teams) }
+  claim if fails Refusal.has_not_asked(_) { desk.is_secure(:requests) }
+
+  turn = desk.take_turn(top)
+  request = open_request(turn, village)
+  turn.save_request(village, Request { ..request, holds_until: from_now(time) })
+  turn.finish()
+}
+
+// Refuses a village that hasn't asked, or has its team.
+fn open_request(turn: Desk, village: Name) -> Request {
   board = turn.load()
   refuse_if_staffed(turn, board, village)
-  if not board.requests.has(village) {
+  board.requests.get(village) else {
     turn.secure(:requests)
     fail Refusal.has_not_asked(village)
   }
-
-  turn.remove_request(village)
-  turn.finish()
 }
 
 fn from_now(time: Duration?) -> Moment? { Clock.now() + try time }
