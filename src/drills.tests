@@ -16,7 +16,10 @@ type Event =
   | decline(Person)
   | kill(Person)
   | need(Village, Few, is_urgent: Bool, is_patient: Bool)
+  | hold_out(Village, Few)  // holds for these, and a pilot who never comes
   | cancel(Village)
+  | hold(Village, is_long: Bool)
+  | release(Village)
   | hour_passes
 
 type Events = List<Event> where it.size <= 25
@@ -29,7 +32,7 @@ data Present {
   said_yes_to: Int? = none,
 }
 
-data Need { roles: List<Skill>, urgency: Size, minutes_to_answer: Int }
+data Need { roles: List<Skill>, urgency: Size, minutes_to_answer: Int, minutes_held: Int = 0 }
 
 data Drill {
   present: Map<Person, Present> = Map(),
@@ -65,8 +68,24 @@ fn Drill.accept(edit self, person: Person) {
   member.process.type_text("yes {roster.call}\n")
 }
 
+fn Drill.ask(edit self, village: Village, need: Need) {
+  var options = "--urgency {need.urgency} --answer-within {need.minutes_to_answer}m"
+  if need.minutes_held > 0 { options += " --hold {need.minutes_held}m" }
+  result = run_command("drill need {village.name} {spelled(need.roles)} {options}")
+  is_new = not @needs.has(village) and not @teams.has(village)
+  expect (result.exit_code == 0) == is_new
+  if is_new { @needs[village] = need }
+}
+
+fn Drill.set_hold(edit self, village: Village, command: Str, minutes: Int) {
+  expect (run_command("drill {command}").exit_code == 0) == @needs.has(village)
+  if edit @needs.get(village) is some(need) { need.minutes_held = minutes }
+}
+
 // Checks out those who have let a call's time run out, and returns their processes.
 fn Drill.pass_hour(edit self) -> List<HostProcess> {
+  for _, edit need in @needs { need.minutes_held -= 60 }
+
   var late = List<HostProcess>()
   for roster in @calls.values() {
     edit left = @minutes_left.get(roster.call) else panic("each call was noted")
@@ -106,13 +125,19 @@ fn Drill.play(edit self, event: Event) {
     :kill(person) => if @present.swap_remove(person) is some(gone) { gone.process.signal(:kill) }
     :need(village, roles, is_urgent, is_patient) => {
       urgency: Size = if is_urgent { 5 } else { 1 }
-      minutes_to_answer = if is_patient { 90 } else { 30 }
-      options = "--urgency {urgency} --answer-within {minutes_to_answer}m"
-      result = run_command("drill need {village.name} {spelled(roles)} {options}")
-      is_new = not @needs.has(village) and not @teams.has(village)
-      expect (result.exit_code == 0) == is_new
-      if is_new { @needs[village] = Need { roles, urgency, minutes_to_answer } }
+      @ask(village, Need { roles, urgency, minutes_to_answer: if is_patient { 90 } else { 30 } })
     }
+    :hold_out(village, roles) => @ask(village, Need {
+      roles: roles + [:pilot],
+      urgency: 5,
+      minutes_to_answer: 30,
+      minutes_held: 90,
+    })
+    :hold(village, is_long) => {
+      minutes = if is_long { 90 } else { 30 }
+      @set_hold(village, "hold {village.name} {minutes}m", minutes)
+    }
+    :release(village) => @set_hold(village, "release {village.name}", 0)
     :cancel(village) => {
       expect (run_command("drill cancel {village.name}").exit_code == 0) == @needs.has(village)
       @needs.retain((other, _) => other != village)
@@ -171,6 +196,7 @@ fn Drill.check_choices(edit self, rosters: [(Village, Roster)]) {
       village: village.name,
       urgency: need.urgency,
       roles: need.roles,
+      is_holding: need.minutes_held > 0,
     }),
   )
 
@@ -227,13 +253,13 @@ fn Drill.check(edit self) {
   }
 
   // No village is left waiting that the free people could staff, even with those who have just been
-  // called for a village that comes after it.
+  // called for a village that comes after it, unless one that's waiting ahead of it holds.
   var available = free
   order = @needs.entry_list().sorted_by(entry => -entry.value.urgency)
-  for entry in order.reversed() {
+  for at, entry in reverse order {
     if calls.get(entry.key) is some(roster) {
       if @calls.get(entry.key)?.call != roster.call { available += people_in(roster) }
-    } else {
+    } else if order[..at].all(ahead => calls.has(ahead.key) or ahead.value.minutes_held <= 0) {
       expect not @can_staff(entry.value.roles, available)
     }
   }
@@ -262,6 +288,20 @@ test "every rule holds throughout a random drill" (
     // A drill that begins with nobody in it seldom gets as far as a call.
     arrivals = List.filled_by(3, at => Event.arrive(Person.all[at], first[at].0, first[at].1))
     _ = play_all(arrivals + [Event.need(:kalapara, roles, false, false)] + events)
+  })
+}
+
+test "every rule holds throughout a random drill that begins with a hold" (
+  first: [(Few, Bool); 3],
+  held: Few,
+  roles: Few,
+  events: Events,
+) with scenarios {
+  set_time_limit(300s)
+  scenarios.run(program.main, autostart: false, () => {
+    needs: List<Event> = [:hold_out(:amtali, held), :need(:kalapara, roles, false, false)]
+    arrivals = List.filled_by(3, at => Event.arrive(Person.all[at], first[at].0, first[at].1))
+    _ = play_all(needs + arrivals + events)
   })
 }
 
