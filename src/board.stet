@@ -1,6 +1,6 @@
 // A drill at one moment, and the rules for what happens next. Nothing here touches a file.
 import ./holds
-import ./matching
+import ./matching { Candidates, filled }
 import ./names { Name }
 import ./records { Card, Counters, Request, Roster, Seat }
 import ./sparing
@@ -129,18 +129,118 @@ spec fn could_fill(board: Board, roles: [Name], people: [Name]) -> Bool {
     })
 }
 
-spec fn can_be_called(board: Board, village: Name) -> Bool {
+// The same, except that some of the roles may be vacant.
+spec fn could_partly_fill(board: Board, roles: [Name], holders: [Name?]) -> Bool {
+  holders.size == roles.size
+    and (every at in 0..holders.size {
+      if holders[at] is some(name) {
+        is_free(board, name) and board.cards.get(name) is some(card) and card.skills.has(roles[at])
+      }
+    })
+    and (every at in 0..holders.size {
+      every other in 0..holders.size {
+        if at != other and holders[at] is not none { holders[at] != holders[other] }
+      }
+    })
+}
+
+spec fn is_holding(board: Board, village: Name, now: Moment) -> Bool {
   is_waiting(board, village)
     and board.requests.get(village) is some(request)
-    and any people: List<Name> { could_fill(board, request.roles, people) }
+    and request.holds_until is some(until)
+    and now < until
+}
+
+spec fn all_holding(board: Board, now: Moment) -> [Request] {
+  in_order_served(
+    board.requests.entry_list()
+      .filter(entry => is_holding(board, entry.key, now))
+      .map(entry => entry.value)
+  )
+}
+
+spec fn roles_ahead(request: Request, others: [Request]) -> [Name] {
+  others.filter(other => comes_first(other, request)).flat_map(other => other.roles)
+}
+
+// The roles of all the waiting, holding villages that are ahead of this one.
+spec fn held_roles(board: Board, village: Name, now: Moment) -> [Name] {
+  request = board.requests.get(village) else return []
+  roles_ahead(request, all_holding(board, now))
+}
+
+// Without these people, the rest could fill as many of the held roles at once as all of them could.
+spec fn can_spare(board: Board, held: [Name], people: [Name]) -> Bool {
+  any kept: List<Name?> {
+    could_partly_fill(board, held, kept)
+      and (every name in people { not kept.has(name) })
+      and every other: List<Name?> {
+        if could_partly_fill(board, held, other) { filled(other) <= filled(kept) }
+      }
+  }
+}
+
+spec fn can_be_called(board: Board, village: Name, now: Moment) -> Bool {
+  is_waiting(board, village)
+    and board.requests.get(village) is some(request)
+    and any people: List<Name> {
+      could_fill(board, request.roles, people)
+        and can_spare(board, held_roles(board, village, now), people)
+    }
+}
+
+// These are all the free people, with their skills.
+spec fn are_candidates(board: Board, candidates: Candidates) -> Bool {
+  (every name, skills in candidates {
+    is_free(board, name) and board.cards.get(name) is some(card) and card.skills == skills
+  }) and every name, _ in board.cards { candidates.has(name) == is_free(board, name) }
+}
+
+proof fn spares_alike(board: Board, candidates: Candidates, held: [Name], people: [Name]) {
+  require are_candidates(board, candidates)
+  claim can_spare(board, held, people) == holds.can_spare(held, candidates, people)
+
+  prove every holders: List<Name?> {
+    could_partly_fill(board, held, holders) == matching.is_lineup(held, candidates, holders)
+  }
+}
+
+proof fn nothing_held(board: Board, people: [Name]) {
+  claim can_spare(board, [], people)
+
+  prove could_partly_fill(board, [], List<Name?>())
+}
+
+// Where no hold is running ahead of a village, any team will do for it.
+pub proof fn only_holds_keep_back(board: Board, village: Name, people: List<Name>, now: Moment) {
+  require every other, _ in board.requests {
+    not (outranks(board, other, village) and is_holding(board, other, now))
+  }
+
+  claim if is_waiting(board, village)
+      and board.requests.get(village) is some(request)
+      and could_fill(board, request.roles, people) {
+    can_be_called(board, village, now)
+  }
+
+  prove every other in all_holding(board, now) {
+    if board.requests.get(village) is some(request) { not comes_first(other, request) }
+  }
+
+  prove held_roles(board, village, now).size == 0
+
+  nothing_held(board, people)
 }
 
 // The first village is more urgent than the second, or is as urgent and asked earlier.
 spec fn outranks(board: Board, first: Name, second: Name) -> Bool {
   board.requests.get(first) is some(one)
     and board.requests.get(second) is some(other)
-    and (one.urgency > other.urgency
-      or (one.urgency == other.urgency and one.number < other.number))
+    and comes_first(one, other)
+}
+
+spec fn comes_first(one: Request, other: Request) -> Bool {
+  one.urgency > other.urgency or (one.urgency == other.urgency and one.number < other.number)
 }
 
 // The call could still succeed, and is waiting for answers, none of which is late yet.
@@ -159,22 +259,24 @@ spec fn are_calls_open(board: Board, now: Moment) -> Bool {
 pub spec fn is_settled(board: Board, now: Moment) -> Bool {
   board.abandoned.is_empty()
     and are_calls_open(board, now)
-    and every village, _ in board.requests { not can_be_called(board, village) }
+    and every village, _ in board.requests { not can_be_called(board, village, now) }
 }
 
-// A new call is for qualified people who aren't spoken for, and accepts for none of them. It's for
-// the most urgent village that can be staffed, once those on failed calls are free again.
+// A new call is for qualified people who aren't spoken for, and accepts for none of them. The holds
+// ahead can spare them. It's for the most urgent village that has such a team, once those on failed
+// calls are free again.
 pub spec fn may_call(board: Board, village: Name, roster: Roster, now: Moment) -> Bool {
   not board.calls.has(village)
     and is_sound(board, village, roster)
     and (every seat in roster.seats {
       not seat.has_accepted and not is_on_any(board.calls, seat.name)
     })
+    and can_spare(board, held_roles(board, village, now), roster.seats.map(seat => seat.name))
     and roster.call == board.counters.call + 1
     and roster.called_at == now
     and are_calls_open(board, now)
     and every other, _ in board.requests {
-      if outranks(board, other, village) { not can_be_called(board, other) }
+      if outranks(board, other, village) { not can_be_called(board, other, now) }
     }
 }
 
@@ -187,6 +289,26 @@ pub spec fn is_acceptance(board: Board, village: Name, roster: Roster, name: Nam
     and every at, seat in was.seats {
       roster.seats[at] == if seat.name == name { Seat { ..seat, has_accepted: true } } else { seat }
     }
+}
+
+// Saving this request changes at most the hold of one that's there already.
+pub spec fn may_save(board: Board, village: Name, request: Request) -> Bool {
+  if board.requests.get(village) is some(was) {
+    request == Request { ..was, holds_until: request.holds_until }
+  }
+}
+
+// No change of holds checks anyone out, withdraws a call or keeps a team from being published.
+pub proof fn holds_cost_nothing(before: Board, after: Board, name: Name, now: Moment) {
+  require identical(after, Board { ..before, requests: after.requests })
+  require every village, _ in before.requests { after.requests.has(village) }
+  require every village, request in after.requests {
+    before.requests.has(village) and may_save(before, village, request)
+  }
+
+  claim may_discard(after, name, now) == may_discard(before, name, now)
+  claim may_withdraw(after, name) == may_withdraw(before, name)
+  claim may_publish(after, name) == may_publish(before, name)
 }
 
 // Returns none when there's nothing to do until someone arrives, answers, leaves or is late.
@@ -221,9 +343,12 @@ pub fn Board.next_step(self, now: Moment) -> Step? {
   villages = @waiting_villages()
   wanted = villages.flat_map(village => copy @request_of(village).roles)
   candidates = sparing.rank(free, wanted)
+  prove are_candidates(self, candidates)
   holding = @holding_requests(now)
   var holders = matching.Holders()
-  for village in villages {
+  for at, village in villages {
+    invariant every done in 0..at { not can_be_called(self, villages[done], now) }
+
     roles = @request_of(village).roles
     prove every people: List<Name> {
       if could_fill(self, roles, people) { matching.is_team(roles, candidates, people) }
@@ -231,11 +356,21 @@ pub fn Board.next_step(self, now: Moment) -> Step? {
 
     var people = matching.fill(roles, candidates) else continue
     held = held_ahead_of(@request_of(village), holding)
+    prove held == held_roles(self, village, now)
+    prove every team: List<Name> {
+      can_spare(self, held, team) == holds.can_spare(held, candidates, team)
+    } by {
+      spares_alike(self, candidates, held, team)
+    }
+
     if not held.is_empty() {
       people = holds.fill(roles, held, candidates, edit holders) else continue
     }
 
+    proof nothing_held(self, people)
+    prove can_spare(self, held, people)
     seats = seats_for(roles, people, free)
+    prove seats.map(seat => seat.name) == people
     return :call(village, Roster { call: @counters.call + 1, called_at: now, seats })
   }
 
@@ -344,16 +479,30 @@ pub fn Board.waiting_villages(self) -> List<Name> {
     .sorted_by(village => (-@request_of(village).urgency, @request_of(village).number))
 }
 
-// The requests of the waiting villages whose holds are running, in the order that they're served.
+// The requests of the waiting villages whose holds are running.
 pub fn Board.holding_requests(self, now: Moment) -> List<Request> {
-  @requests.keys()
-    .filter(village => not @calls.has(village) and not @teams.has(village))
-    .map(village => copy @request_of(village))
-    .filter(request => request.hold_left(now) is not none)
-    .sorted_by(request => (-request.urgency, request.number))
+  claim result == all_holding(self, now)
+
+  holding = @requests.entry_list().filter(
+    entry => not @calls.has(entry.key)
+      and not @teams.has(entry.key)
+      and entry.value.hold_left(now) is not none
+  )
+  prove holding == @requests.entry_list().filter(entry => is_holding(self, entry.key, now))
+  in_order_served(holding.map(entry => copy entry.value))
+}
+
+// The order makes no difference to what's held. It only lets one village's search start from the
+// last one's.
+fn in_order_served(requests: [Request]) -> List<Request> {
+  claim is_permutation(result, requests)
+
+  requests.sorted_by(request => (-request.urgency, request.number))
 }
 
 pub fn held_ahead_of(request: Request, holding: [Request]) -> List<Name> {
+  claim result == roles_ahead(request, holding)
+
   holding.filter(other => other.is_ahead_of(request)).flat_map(other => copy other.roles)
 }
 
@@ -366,6 +515,15 @@ pub fn Board.call_of(self, village: Name) -> read Roster {
 }
 
 fn seats_for(roles: [Name], people: [Name], free: Map<Name, Card>) -> List<Seat> {
+  claim result.size == roles.size and every at, seat in result {
+    seat.role == roles[at]
+      and at < people.size
+      and seat.name == people[at]
+      and not seat.has_accepted
+      and free.get(seat.name) is some(card)
+      and card.place == seat.place
+  }
+
   List.filled_by(roles.size, at => {
     card = free.get(people[at]) else panic("every candidate has a card")
     Seat { role: roles[at], name: people[at], place: card.place, has_accepted: false }

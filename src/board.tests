@@ -287,6 +287,25 @@ test "so are those that are called while villages hold" (
   check_against_model(in_line(people[..each(3..=6)]), [stuck] + needs)
 }
 
+test "the most urgent village, if it holds, gets a team whenever those who came could make one" (
+  people: [Few; 7],
+  roles: Few,
+  more_roles: Few,
+  behind: [Few; 3],
+) {
+  var board = Board {}
+  for at, wanted in behind { board.ask(names.parse("{at}"), 0, spelled(wanted)) }
+  board.ask("urgent", 9, spelled(roles + more_roles))
+  board.hold("urgent", 1h)
+  for at, skills in people {
+    board.arrive(names.parse("{at}"), spelled(Set.of(skills).keys()))
+    board.settle()
+  }
+
+  could = choosing.most(roles + more_roles, in_line(people)) == roles.size + more_roles.size
+  expect board.calls.has("urgent") == could
+}
+
 test "nobody is sent in place of someone who has fewer skills to lose, or the same and came first" (
   people: [Few; 7],
   asked: [(Urgency, Few); 2],

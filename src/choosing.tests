@@ -43,7 +43,7 @@ fn every_team(roles: [Skill], free: [Waiting]) -> List<List<Waiting>> {
 
 // The most of these roles that could be filled at once. It tries each person in the first role, and
 // leaving that vacant.
-fn most(roles: [Skill], free: [Waiting]) -> Int {
+pub fn most(roles: [Skill], free: [Waiting]) -> Int {
   role = roles.first() else return 0
   var best = 0
   for person in free.filter(person => person.skills.has(role)) {

@@ -294,6 +294,14 @@ pub fn Desk.add_request(self, village: Name, request: Request) {
 }
 
 pub fn Desk.save_request(self, village: Name, request: Request) {
+  claim before io.save(path, saved, durable) {
+    is_file(path, :requests, village)
+      and last encode<Request>(record) returned text
+      and record == request
+      and saved == text.bytes
+      and durable
+  }
+
   io.save(@path(:requests, village), encode(request))
 }
 

@@ -1,10 +1,29 @@
 // Chooses a team that the holding villages can spare. Nobody in particular is held for them: a team
 // is allowed if, without it, as many of their roles could be filled at once as before.
-import ./matching { Candidates, Holders, fill_most }
+import ./matching {
+  Candidates, Holders, fill_most, filled, fills_at_most, is_ahead, is_lineup, is_team,
+}
 import ./names { Name }
 
 // A role that's held, or one on the team.
 data Post { skill: Name, is_held: Bool }
+
+pub spec fn can_spare(held: [Name], candidates: Candidates, people: [Name]) -> Bool {
+  any kept: List<Name?> {
+    is_lineup(held, candidates, kept)
+      and fills_at_most(held, candidates, filled(kept))
+      and every name in people { not kept.has(name) }
+  }
+}
+
+pub spec fn is_allowed(
+  roles: [Name],
+  held: [Name],
+  candidates: Candidates,
+  people: [Name],
+) -> Bool {
+  is_team(roles, candidates, people) and can_spare(held, candidates, people)
+}
 
 // Returns a different person for each role, or none if no such team is allowed. `held` has the
 // roles of the holding villages, and `holders` only saves time from one call to the next.
@@ -14,47 +33,238 @@ pub fn fill(
   candidates: Candidates,
   edit holders: Holders,
 ) -> List<Name>? {
-  most = fill_most(held, candidates, edit holders)
-  if fill_most(held + roles, candidates, edit holders) < most + roles.size { return none }
+  claim if result is some(people) { is_allowed(roles, held, candidates, people) }
+  claim if result is some(people) {
+    every name, _ in candidates {
+      people.has(name) or cannot_join(roles, held, candidates, people, name)
+    }
+  }
 
-  chosen = choose(roles, held, candidates, edit holders)
-  matching.fill(roles, chosen) else panic("those who were chosen make a team")
+  claim if result is none {
+    every people: List<Name> { not is_allowed(roles, held, candidates, people) }
+  }
+
+  most = fill_most(held, candidates, edit holders) + roles.size
+  spec kept = holders
+  prove can_spare(held, candidates, [])
+  if fill_most(held + roles, candidates, edit holders) < most {
+    prove every people: List<Name> { not is_allowed(roles, held, candidates, people) } by {
+      if is_allowed(roles, held, candidates, people) {
+        fits_beside(roles, held, candidates, people, kept)
+      }
+    }
+
+    return none
+  }
+
+  chosen = choose(roles, held, candidates, most, edit holders, proof_only(kept))
+  people = matching.fill(roles, chosen) else panic("those who were chosen make a team")
+  proof pigeonhole(people, name => name, chosen.keys())
+  prove every name: Name { people.has(name) == chosen.has(name) }
+  prove is_team(roles, candidates, people)
+  prove can_spare(held, candidates, people)
+  people
+}
+
+// No allowed team has this person along with the members who are ranked ahead of them.
+pub spec fn cannot_join(
+  roles: [Name],
+  held: [Name],
+  candidates: Candidates,
+  members: [Name],
+  name: Name,
+) -> Bool {
+  every team: List<Name> {
+    if is_allowed(roles, held, candidates, team) and team.has(name) {
+      any member in members { is_ahead(candidates, member, name) and not team.has(member) }
+    }
+  }
 }
 
 // Goes through the people in order, and takes each who can be on an allowed team with those already
-// taken. That's so if they all fit the team's roles, and no post has to go vacant once they're
-// barred from the held ones.
+// taken. That's so if they all fit the team's roles, and `most` posts can still be filled once
+// they're barred from the held ones.
 fn choose(
   roles: [Name],
   held: [Name],
   candidates: Candidates,
+  most: Int,
   edit holders: Holders,
+  kept: ProofOnly<List<Name?>>,
 ) -> Candidates {
+  proved require is_lineup(held, candidates, kept) and fills_at_most(held, candidates, filled(kept))
+  proved require most == filled(kept) + roles.size
+  claim every name, skills in result { candidates.get(name) == skills }
+  claim result.size <= roles.size and can_spare(held, candidates, result.keys())
+  claim every name, _ in candidates {
+    result.has(name) or cannot_join(roles, held, candidates, result.keys(), name)
+  }
+
   posts = posts_for(held, is_held: true) + posts_for(roles, is_held: false)
   var open_to = Candidates<Post>()
-  for name, skills in candidates { open_to[name] = any_post_for(skills) }
+  for name, skills in candidates {
+    invariant every seen, _ in open_to { candidates.has(seen) }
+    invariant every seen, known in candidates {
+      _rest.has(seen) or (open_to.get(seen) is some(open) and are_open(known, false, open))
+    }
 
-  most = fill_most(posts, open_to, edit holders)
+    open_to[name] = any_post_for(skills)
+  }
+
   var taken = Candidates<Name>(), seated = Holders()
   for name, skills in candidates {
-    if taken.size == roles.size { break }
+    invariant is_barred(candidates, taken, open_to)
+    invariant every member, known in taken {
+      candidates.get(member) == known and not _rest.has(member)
+    }
 
+    invariant taken.size <= roles.size and can_spare(held, candidates, taken.keys())
+    invariant every seen, _ in candidates {
+      _rest.has(seen) or taken.has(seen) or cannot_join(roles, held, candidates, taken.keys(), seen)
+    }
+
+    prove every member, _ in taken { is_ahead(candidates, member, name) }
+    spec before = taken
     taken[name] = skills
     open_to[name] = posts_for(skills, is_held: false)
+    prove is_barred(candidates, taken, open_to)
+    spec tried = taken
+    spec tried_open = open_to
     if fill_most(roles, taken, edit seated) < taken.size
         or fill_most(posts, open_to, edit holders) < most {
+      prove every team: List<Name> {
+        if is_allowed(roles, held, candidates, team) {
+          any member, _ in tried { not team.has(member) }
+        }
+      } by {
+        if every member, _ in tried { team.has(member) } {
+          part_fits(roles, candidates, team, tried)
+          fits_posts(roles, held, candidates, team, kept, tried, tried_open, posts)
+        }
+      }
+
       _ = taken.swap_remove(name)
       open_to[name] = any_post_for(skills)
+      prove every member: Name { taken.has(member) == before.has(member) }
+      prove cannot_join(roles, held, candidates, taken.keys(), name)
+    } else {
+      proof leaves_enough(roles, held, candidates, kept, taken, open_to, posts, holders)
     }
   }
 
   taken
 }
 
+spec fn are_open(skills: [Name], is_taken: Bool, open: [Post]) -> Bool {
+  every post: Post {
+    open.has(post) == (skills.has(post.skill) and not (is_taken and post.is_held))
+  }
+}
+
+// Each person may fill any post that they have the skill for, except that those who are taken may
+// fill no held one.
+spec fn is_barred(candidates: Candidates, taken: Candidates, open_to: Candidates<Post>) -> Bool {
+  (every name, _ in open_to { candidates.has(name) }) and every name, skills in candidates {
+    open_to.get(name) is some(open) and are_open(skills, taken.has(name), open)
+  }
+}
+
+spec fn are_posts(roles: [Name], held: [Name], posts: [Post]) -> Bool {
+  posts.size == held.size + roles.size and every at, post in posts {
+    post.is_held == (at < held.size)
+      and post.skill == if at < held.size { held[at] } else { roles[at - held.size] }
+  }
+}
+
+proof fn all_filled(team: [Name]) { claim filled(team.map(name => some(name))) == team.size }
+
+proof fn fits_beside(
+  roles: [Name],
+  held: [Name],
+  candidates: Candidates,
+  team: List<Name>,
+  kept: List<Name?>,
+) {
+  require is_lineup(held, candidates, kept), is_allowed(roles, held, candidates, team)
+  require held.size + roles.size <= 1 << 48
+  claim not fills_at_most(held + roles, candidates, filled(kept) + roles.size - 1)
+
+  all_filled(team)
+  prove every rest: List<Name?> {
+    if is_lineup(held, candidates, rest) and every name in team { not rest.has(name) } {
+      is_lineup(held + roles, candidates, rest + team.map(name => some(name)))
+        and not fills_at_most(held + roles, candidates, filled(rest) + roles.size - 1)
+    }
+  }
+}
+
+proof fn fits_posts(
+  roles: [Name],
+  held: [Name],
+  candidates: Candidates,
+  team: List<Name>,
+  kept: List<Name?>,
+  taken: Candidates,
+  open_to: Candidates<Post>,
+  posts: List<Post>,
+) {
+  require is_lineup(held, candidates, kept), is_allowed(roles, held, candidates, team)
+  require are_posts(roles, held, posts), is_barred(candidates, taken, open_to)
+  require every member, _ in taken { team.has(member) }
+  claim not fills_at_most(posts, open_to, filled(kept) + roles.size - 1)
+
+  all_filled(team)
+  prove every rest: List<Name?> {
+    if is_lineup(held, candidates, rest) and every name in team { not rest.has(name) } {
+      is_lineup(posts, open_to, rest + team.map(name => some(name)))
+        and not fills_at_most(posts, open_to, filled(rest) + roles.size - 1)
+    }
+  }
+}
+
+proof fn part_fits(roles: [Name], candidates: Candidates, team: List<Name>, taken: Candidates) {
+  require is_team(roles, candidates, team)
+  require every member, skills in taken { team.has(member) and candidates.get(member) == skills }
+  claim not fills_at_most(roles, taken, taken.size - 1)
+
+  seated = team.map(name => if taken.has(name) { some(name) } else { none })
+  prove is_lineup(roles, taken, seated)
+  all_filled(taken.keys())
+  matching.no_more_filled(taken.keys().map(name => some(name)), seated)
+}
+
+proof fn leaves_enough(
+  roles: [Name],
+  held: [Name],
+  candidates: Candidates,
+  kept: List<Name?>,
+  taken: Candidates,
+  open_to: Candidates<Post>,
+  posts: List<Post>,
+  holders: List<Name?>,
+) {
+  require fills_at_most(held, candidates, filled(kept))
+  require are_posts(roles, held, posts), is_barred(candidates, taken, open_to)
+  require is_lineup(posts, open_to, holders), filled(holders) >= filled(kept) + roles.size
+  claim can_spare(held, candidates, taken.keys())
+
+  rest = holders[..held.size]
+  prove is_lineup(held, candidates, rest)
+  prove filled(holders) == filled(rest) + filled(holders[held.size..])
+  prove fills_at_most(held, candidates, filled(rest))
+  prove every name, _ in taken { not rest.has(name) }
+}
+
 fn posts_for(skills: [Name], is_held: Bool) -> List<Post> {
+  claim every post: Post {
+    result.has(post) == (skills.has(post.skill) and post.is_held == is_held)
+  }
+
   skills.map(skill => Post { skill, is_held })
 }
 
 fn any_post_for(skills: [Name]) -> List<Post> {
+  claim are_open(skills, false, result)
+
   posts_for(skills, is_held: true) + posts_for(skills, is_held: false)
 }

@@ -68,6 +68,11 @@ claim never uses io.save except [
 claim never uses desk.Desk.save_call except [desk.Desk.settle, volunteer.serve]
 claim never uses records.Roster.accepted_by except [volunteer.Volunteer.use_turn]
 
+// Once a village has asked, only its hold can change.
+claim before desk.Desk.save_request(_, village, request) {
+  last desk.Desk.load returned seen and board.may_save(seen, village, request)
+}
+
 // A process writes one card, as it checks in. After that a card only gains blank lines, and
 // `unlock` is only called as its volunteer leaves.
 claim before desk.Desk.add_card(_, name, card) {

@@ -34,7 +34,8 @@ pub spec fn passes_nobody_over(roles: [Name], candidates: Candidates, people: [N
   }
 }
 
-spec fn is_lineup<S: Key + Copy + Owned>(
+// A different, qualified person for each role that isn't vacant.
+pub spec fn is_lineup<S: Key + Copy + Owned>(
   roles: [S],
   candidates: Candidates<S>,
   holders: [Name?],
@@ -50,6 +51,19 @@ spec fn is_lineup<S: Key + Copy + Owned>(
         if at != other and holders[at] is not none { holders[at] != holders[other] }
       }
     })
+}
+
+pub spec fn filled(holders: [Name?]) -> Int { holders.count(holder => holder is not none) }
+
+// No arrangement fills more than this many of the roles.
+pub spec fn fills_at_most<S: Key + Copy + Owned>(
+  roles: [S],
+  candidates: Candidates<S>,
+  most: Int,
+) -> Bool {
+  every holders: List<Name?> {
+    if is_lineup(roles, candidates, holders) { filled(holders) <= most }
+  }
 }
 
 spec fn has_only<S: Key + Copy + Owned>(
@@ -94,6 +108,55 @@ proof fn vacancy_is_final(
     .map(at => if full.has(roles[at]) { holders[at] } else { some(people[at]) })
 
   pigeonhole(mixed, holder => holder, holders)
+}
+
+// Nor could any fill more roles.
+proof fn none_is_fuller<S: Key + Copy + Owned>(
+  roles: [S],
+  candidates: Candidates<S>,
+  holders: [Name?],
+  full: [S],
+  other: [Name?],
+) {
+  require is_lineup(roles, candidates, holders), are_full(roles, candidates, holders, full)
+  require every name, _ in candidates { holders.has(name) or has_only(candidates, name, full) }
+  require is_lineup(roles, candidates, other)
+  claim filled(other) <= filled(holders)
+
+  mixed =
+    range_list(0, roles.size).map(at => if full.has(roles[at]) { holders[at] } else { other[at] })
+  no_fewer_filled(other, mixed)
+  no_more_filled(mixed, holders)
+}
+
+pub proof fn no_fewer_filled(some_filled: [Name?], more_filled: [Name?]) {
+  require some_filled.size == more_filled.size
+  require every at in 0..some_filled.size {
+    if some_filled[at] is not none { more_filled[at] is not none }
+  }
+
+  claim filled(some_filled) <= filled(more_filled)
+
+  if some_filled.size > 0 {
+    last = some_filled.size - 1
+    no_fewer_filled(some_filled[..last], more_filled[..last])
+  }
+}
+
+pub proof fn no_more_filled(part: [Name?], whole: [Name?]) {
+  require every at in 0..part.size {
+    if part[at] is not none {
+      whole.has(part[at]) and every other in 0..at { part[at] != part[other] }
+    }
+  }
+
+  claim filled(part) <= filled(whole)
+
+  pigeonhole(
+    part.filter(holder => holder is not none),
+    holder => holder,
+    whole.filter(holder => holder is not none),
+  )
 }
 
 proof fn team_needs_enough(roles: [Name], candidates: Candidates, people: [Name]) {
@@ -181,9 +244,16 @@ pub fn fill_most<S: Key + Copy + Owned>(
   candidates: Candidates<S>,
   edit holders: Holders,
 ) -> Size {
+  claim is_lineup(roles, candidates, holders) and result == filled(holders)
+  claim fills_at_most(roles, candidates, result)
+
   earlier = replace(edit holders, List.filled(roles.size, none))
   var placed = Set<Name>()
   for at, holder in earlier.first_items(roles.size) {
+    invariant is_lineup(roles, candidates, holders)
+    invariant every later in at..holders.size { holders[later] is none }
+    invariant every name: Name { placed.has(name) == holders.has(name) }
+
     name = holder else continue
     skills = candidates.get(name) else continue
     if skills.has(roles[at]) and placed.add(name) { holders[at] = name }
@@ -192,6 +262,18 @@ pub fn fill_most<S: Key + Copy + Owned>(
   var tried = Set<S>()
   spec var full = List<S>()
   for name, skills in candidates {
+    invariant is_lineup(roles, candidates, holders)
+    invariant every at in 0..holders.size {
+      if holders[at] is some(holder) { placed.has(holder) or not _rest.has(holder) }
+    }
+
+    invariant every kept in placed { holders.has(kept) }
+    invariant are_full(roles, candidates, holders, full)
+    invariant every skill in tried { full.has(skill) }
+    invariant every seen, _ in candidates {
+      _rest.has(seen) or holders.has(seen) or has_only(candidates, seen, full)
+    }
+
     if placed.has(name) { continue }
     vacant = make_room(roles, candidates, skills, edit holders, edit tried, proof_only(full)) else {
       spec full += tried.keys()
@@ -200,6 +282,12 @@ pub fn fill_most<S: Key + Copy + Owned>(
 
     holders[vacant] = name
     tried = Set()
+  }
+
+  prove every other: List<Name?> {
+    if is_lineup(roles, candidates, other) { filled(other) <= filled(holders) }
+  } by {
+    none_is_fuller(roles, candidates, holders, full, other)
   }
 
   holders.count(holder => holder is not none)

@@ -63,6 +63,14 @@ pub fn set_hold(top: Path, village: Name, time: Duration?) {
   claim if fails Refusal.has_team(_) { desk.is_secure(:teams) }
   claim if fails Refusal.has_not_asked(_) { desk.is_secure(:requests) }
 
+  claim if succeeds { Desk.save_request returned _ }
+  claim before Desk.save_request(_, named, saved) {
+    named == village and match time {
+      some(length) => last Clock.now returned now and saved.holds_until == now + length
+      none => saved.holds_until is none
+    }
+  }
+
   turn = desk.take_turn(top)
   request = open_request(turn, village)
   turn.save_request(village, Request { ..request, holds_until: from_now(time) })
