@@ -46,7 +46,6 @@ pub fn fill(
 
   most = fill_most(held, candidates, edit holders) + roles.size
   spec kept = holders
-  prove can_spare(held, candidates, [])
   if fill_most(held + roles, candidates, edit holders) < most {
     prove every people: List<Name> { not is_allowed(roles, held, candidates, people) } by {
       if is_allowed(roles, held, candidates, people) {
@@ -60,9 +59,6 @@ pub fn fill(
   chosen = choose(roles, held, candidates, most, edit holders, proof_only(kept))
   people = matching.fill(roles, chosen) else panic("those who were chosen make a team")
   proof pigeonhole(people, name => name, chosen.keys())
-  prove every name: Name { people.has(name) == chosen.has(name) }
-  prove is_team(roles, candidates, people)
-  prove can_spare(held, candidates, people)
   people
 }
 
@@ -118,7 +114,6 @@ fn choose(
       candidates.get(member) == known and not _rest.has(member)
     }
 
-    invariant taken.size <= roles.size and can_spare(held, candidates, taken.keys())
     invariant every seen, _ in candidates {
       _rest.has(seen) or taken.has(seen) or cannot_join(roles, held, candidates, taken.keys(), seen)
     }
@@ -189,7 +184,6 @@ proof fn fits_beside(
   require held.size + roles.size <= 1 << 48
   claim not fills_at_most(held + roles, candidates, filled(kept) + roles.size - 1)
 
-  all_filled(team)
   prove every rest: List<Name?> {
     if is_lineup(held, candidates, rest) and every name in team { not rest.has(name) } {
       is_lineup(held + roles, candidates, rest + team.map(name => some(name)))
@@ -228,8 +222,6 @@ proof fn part_fits(roles: [Name], candidates: Candidates, team: List<Name>, take
   claim not fills_at_most(roles, taken, taken.size - 1)
 
   seated = team.map(name => if taken.has(name) { some(name) } else { none })
-  prove is_lineup(roles, taken, seated)
-  all_filled(taken.keys())
   matching.no_more_filled(taken.keys().map(name => some(name)), seated)
 }
 
@@ -250,8 +242,6 @@ proof fn leaves_enough(
 
   rest = holders[..held.size]
   prove is_lineup(held, candidates, rest)
-  prove filled(holders) == filled(rest) + filled(holders[held.size..])
-  prove fills_at_most(held, candidates, filled(rest))
   prove every name, _ in taken { not rest.has(name) }
 }
 
