@@ -1,5 +1,7 @@
 // Chooses a team that the holding villages can spare. Nobody in particular is held for them: a team
 // is allowed if, without it, as many of their roles could be filled at once as before.
+part proofs/holds
+
 import ./matching {
   Candidates, Holders, fill_most, filled, fills_at_most, is_ahead, is_lineup, is_team,
 }
@@ -8,6 +10,7 @@ import ./names { Name }
 // A role that's held, or one on the team.
 data Post { skill: Name, is_held: Bool }
 
+// Some arrangement that fills as many of the held roles as any does has none of these people.
 pub spec fn can_spare(held: [Name], candidates: Candidates, people: [Name]) -> Bool {
   any kept: List<Name?> {
     is_lineup(held, candidates, kept)
@@ -23,6 +26,21 @@ pub spec fn is_allowed(
   people: [Name],
 ) -> Bool {
   is_team(roles, candidates, people) and can_spare(held, candidates, people)
+}
+
+// No allowed team has this person along with the members who are ranked ahead of them.
+pub spec fn cannot_join(
+  roles: [Name],
+  held: [Name],
+  candidates: Candidates,
+  members: [Name],
+  name: Name,
+) -> Bool {
+  every team: List<Name> {
+    if is_allowed(roles, held, candidates, team) and team.has(name) {
+      any member in members { is_ahead(candidates, member, name) and not team.has(member) }
+    }
+  }
 }
 
 // Returns a different person for each role, or none if no such team is allowed. `held` has the
@@ -62,21 +80,6 @@ pub fn fill(
   people
 }
 
-// No allowed team has this person along with the members who are ranked ahead of them.
-pub spec fn cannot_join(
-  roles: [Name],
-  held: [Name],
-  candidates: Candidates,
-  members: [Name],
-  name: Name,
-) -> Bool {
-  every team: List<Name> {
-    if is_allowed(roles, held, candidates, team) and team.has(name) {
-      any member in members { is_ahead(candidates, member, name) and not team.has(member) }
-    }
-  }
-}
-
 // Goes through the people in order, and takes each who can be on an allowed team with those already
 // taken. That's so if they all fit the team's roles, and `most` posts can still be filled once
 // they're barred from the held ones.
@@ -100,9 +103,6 @@ fn choose(
   var open_to = Candidates<Post>()
   for name, skills in candidates {
     invariant every seen, _ in open_to { candidates.has(seen) }
-    invariant every seen, known in candidates {
-      _rest.has(seen) or (open_to.get(seen) is some(open) and are_open(known, false, open))
-    }
 
     open_to[name] = any_post_for(skills)
   }
@@ -148,101 +148,6 @@ fn choose(
   }
 
   taken
-}
-
-spec fn are_open(skills: [Name], is_taken: Bool, open: [Post]) -> Bool {
-  every post: Post {
-    open.has(post) == (skills.has(post.skill) and not (is_taken and post.is_held))
-  }
-}
-
-// Each person may fill any post that they have the skill for, except that those who are taken may
-// fill no held one.
-spec fn is_barred(candidates: Candidates, taken: Candidates, open_to: Candidates<Post>) -> Bool {
-  (every name, _ in open_to { candidates.has(name) }) and every name, skills in candidates {
-    open_to.get(name) is some(open) and are_open(skills, taken.has(name), open)
-  }
-}
-
-spec fn are_posts(roles: [Name], held: [Name], posts: [Post]) -> Bool {
-  posts.size == held.size + roles.size and every at, post in posts {
-    post.is_held == (at < held.size)
-      and post.skill == if at < held.size { held[at] } else { roles[at - held.size] }
-  }
-}
-
-proof fn all_filled(team: [Name]) { claim filled(team.map(name => some(name))) == team.size }
-
-proof fn fits_beside(
-  roles: [Name],
-  held: [Name],
-  candidates: Candidates,
-  team: List<Name>,
-  kept: List<Name?>,
-) {
-  require is_lineup(held, candidates, kept), is_allowed(roles, held, candidates, team)
-  require held.size + roles.size <= 1 << 48
-  claim not fills_at_most(held + roles, candidates, filled(kept) + roles.size - 1)
-
-  prove every rest: List<Name?> {
-    if is_lineup(held, candidates, rest) and every name in team { not rest.has(name) } {
-      is_lineup(held + roles, candidates, rest + team.map(name => some(name)))
-        and not fills_at_most(held + roles, candidates, filled(rest) + roles.size - 1)
-    }
-  }
-}
-
-proof fn fits_posts(
-  roles: [Name],
-  held: [Name],
-  candidates: Candidates,
-  team: List<Name>,
-  kept: List<Name?>,
-  taken: Candidates,
-  open_to: Candidates<Post>,
-  posts: List<Post>,
-) {
-  require is_lineup(held, candidates, kept), is_allowed(roles, held, candidates, team)
-  require are_posts(roles, held, posts), is_barred(candidates, taken, open_to)
-  require every member, _ in taken { team.has(member) }
-  claim not fills_at_most(posts, open_to, filled(kept) + roles.size - 1)
-
-  all_filled(team)
-  prove every rest: List<Name?> {
-    if is_lineup(held, candidates, rest) and every name in team { not rest.has(name) } {
-      is_lineup(posts, open_to, rest + team.map(name => some(name)))
-        and not fills_at_most(posts, open_to, filled(rest) + roles.size - 1)
-    }
-  }
-}
-
-proof fn part_fits(roles: [Name], candidates: Candidates, team: List<Name>, taken: Candidates) {
-  require is_team(roles, candidates, team)
-  require every member, skills in taken { team.has(member) and candidates.get(member) == skills }
-  claim not fills_at_most(roles, taken, taken.size - 1)
-
-  seated = team.map(name => if taken.has(name) { some(name) } else { none })
-  matching.no_more_filled(taken.keys().map(name => some(name)), seated)
-}
-
-proof fn leaves_enough(
-  roles: [Name],
-  held: [Name],
-  candidates: Candidates,
-  kept: List<Name?>,
-  taken: Candidates,
-  open_to: Candidates<Post>,
-  posts: List<Post>,
-  holders: List<Name?>,
-) {
-  require fills_at_most(held, candidates, filled(kept))
-  require are_posts(roles, held, posts), is_barred(candidates, taken, open_to)
-  require is_lineup(posts, open_to, holders), filled(holders) >= filled(kept) + roles.size
-  claim can_spare(held, candidates, taken.keys())
-
-  rest = holders[..held.size]
-  prove is_lineup(held, candidates, rest)
-  prove every name, _ in taken { not rest.has(name) }
 }
 
 fn posts_for(skills: [Name], is_held: Bool) -> List<Post> {

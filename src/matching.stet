@@ -110,7 +110,7 @@ proof fn vacancy_is_final(
   pigeonhole(mixed, holder => holder, holders)
 }
 
-// Nor could any fill more roles.
+// In the same way, no arrangement could fill more of the roles.
 proof fn none_is_fuller<S: Key + Copy + Owned>(
   roles: [S],
   candidates: Candidates<S>,
