@@ -24,20 +24,21 @@ None.
   is a file's name, so it has at most 200 bytes, no slash, no control character and no leading dot.
 - Any word is a skill, so a misspelled one just never matches.
 - A village has one request and gets one team, which lasts for the whole drill. A second team needs
-  another name. A village that cancels and asks again gets a new call, and nobody's yes carries over.
+  another name. A village that cancels and asks again gets a new call, and nobody's yes carries
+  over.
 - Urgency is 0 unless it's given. Of two equally urgent villages, the one that asked first is served
   first. Several villages can have calls open at once, for different people.
-- A village holds people only by asking, and requests from before there were holds don't hold. A call
-  keeps its members even if a more urgent need or a hold comes up while they're answering.
+- A village holds people only by asking, and requests from before there were holds don't hold. A
+  call keeps its members even if a more urgent need or a hold comes up while they're answering.
 - A hold lasts at least a second, counted from when its command gets its turn at the desk. While the
   village's call is open it holds nobody else, and its time keeps running. If the call fails, what's
   left of the hold applies before anyone is called elsewhere.
 - `hold` and `release` change only the hold, and refuse the villages that `cancel` does. When a hold
   ends, the teams that it kept back are called within about a second.
-- A skill's rarity is the number of free volunteers who have it, less the roles that waiting villages
-  want it for, even villages that can't be staffed. People are compared by their rarest skill, then
-  by their next rarest, and someone with no further skill is sent before someone with one. Places
-  decide only between equals.
+- A skill's rarity is the number of free volunteers who have it, less the roles that waiting
+  villages want it for, even villages that can't be staffed. People are compared by their rarest
+  skill, then by their next rarest, and someone with no further skill is sent before someone with
+  one. Places decide only between equals.
 - A team is chosen by going through the free people in that order, and taking each who can be on an
   allowed team with those already taken. People whom a hold keeps waiting are told nothing of it.
 - For "short of", the status starts from the roles of the waiting, holding villages ahead, and adds

@@ -27,17 +27,38 @@ Ann shifts to the boat to make room for him, and types her answer:
 | `muster DRILL …` | What it does |
 |-|-|
 | `open` | Starts a drill in the folder DRILL, unless files that are there would be in its way. |
-| `need VILLAGE ROLE…` | Asks for a team. Repeat a skill for each person, as in `medic boat boat`. A higher `--urgency` is served first, and `--answer-within 5m` changes the two minutes that people have to accept. |
+| `need VILLAGE ROLE…` | Asks for a team. Repeat a skill for each person, as in `medic boat boat`. A higher `--urgency` is served first, and `--answer-within 5m` changes the two minutes that people have to accept. `--hold 30m` holds people for it. |
 | `cancel VILLAGE` | Takes back a request whose team isn't published yet. |
+| `hold VILLAGE TIME` | Starts or replaces the village's hold, counted from now. |
+| `release VILLAGE` | Ends its hold, if it has one. |
 | `check-in NAME SKILL…` | Waits for a team. `no`, Ctrl-D or Ctrl-C checks out. With `--yes` it reads no input. |
-| `status` | Lists the teams, the open calls, and the villages and volunteers who are waiting. |
+| `status` | Lists the teams, the open calls, and the villages and volunteers who are waiting, with what each village is short of. |
 
 The exit code is 1 for a refusal or a failure, and 2 for a mistake on the command line. A check-in
 exits with 0 on a team, and otherwise with 3, or by the signal that stopped it.
 
+## Holding people
+When volunteers trickle in, small teams can take each arrival before an urgent village has enough.
+A village that holds prevents that:
+
+    muster drill need Kalapara medic pilot --urgency 9 --hold 30m
+    muster drill need Ferry boat
+    muster drill check-in Ann medic boat
+
+Ann waits, and `status` says why:
+
+    kalapara, urgency 9: medic, pilot; holding 30m; short of pilot
+    ferry, urgency 0: boat; short of boat
+
+Nobody in particular is held. Once Bob (medic, radio) arrives, Ann is called for the ferry. A
+village is called with any team that leaves as many roles fillable at once for the waiting, holding
+villages ahead of it, which are those that are more urgent, or as urgent and asked earlier. A hold
+lasts at least a second. When it ends, the teams that it kept back are called within about a second.
+
 ## Limits
-- **Changing the clock.** The time to answer goes by the wall clock. Setting it forward checks out
-  whoever is still to answer, and setting it back gives them that much longer.
+- **Changing the clock.** The time to answer and the holds go by the wall clock. Setting it forward
+  checks out whoever is still to answer, and ends holds early. Setting it back gives both that much
+  longer, and can revive a hold that ran out, though not one that was released.
 - **Separate accounts.** The program sets no permissions. The terminals have to share one account,
   or else a group and a umask that let each write the others' files. That hasn't been tried.
 - **A terminal in trouble.** A call waits, without a limit, for a member whose process can't show it
@@ -52,11 +73,12 @@ rename moves it to teams/. Nobody owns an assembly, so any process carries on fr
 killed. Members are woken by inotify, and a death or a missed deadline is noticed in about a second.
 A member who's kept from taking a turn keeps touching their card, which holds off their deadline.
 
-src/board.stet has the rules, src/matching.stet and src/sparing.stet choose the people,
-src/desk.stet has the files and locks, and src/volunteer.stet is the waiting process.
+src/board.stet has the rules, src/matching.stet, src/sparing.stet and src/holds.stet choose the
+people, src/desk.stet has the files and locks, and src/volunteer.stet is the waiting process.
 
 Turns take longer as more people wait. On four cores, 200 check-ins started at once took 3 s to get
-in line and 3 s to form 40 teams. With 1,200, each took a little over a minute.
+in line and 3 s to form 40 teams. With 1,200, each took a little over a minute. With holds, 300
+check-ins at once took 3 to 7 s in all, and 11 s when 300 villages were holding.
 
 ## What's proved
 These are about the drill as a process has just read it from the folder. The rules for the whole
@@ -74,9 +96,16 @@ program are at the top of src/main.stet.
 - **Nobody accepts for anyone else.** The only other thing that's saved in a call's file is that
   same call with the process's own volunteer marked as having accepted. That takes `--yes`, or a yes
   from the keyboard with that call's number. Making sense of the typed line is only tested.
-- **A team is called whenever one is possible, and the most urgent first.** No call is made while
-  the free people could staff a village that's more urgent, or as urgent with an earlier request.
-  Once a process has taken its steps, no waiting village can be staffed by any arrangement of them.
+- **Holds are kept.** Without a new call's members, the free people could still fill as many roles
+  at once for the waiting, holding villages ahead of it. Such a team is allowed, and so is any team
+  for a village that has no running hold ahead of it.
+- **A team is called whenever one is allowed, and the most urgent first.** No call is made while
+  there's an allowed team for a village that's more urgent, or as urgent with an earlier request.
+  Once a process has taken its steps, no waiting village has one, by any arrangement of the free
+  people. That the people who are picked under a hold make a whole team is checked on every call.
+- **Holding costs nobody anything that they have.** Once a village has asked, only the hold in its
+  request is ever changed, unless it cancels. Holds make no difference to who may be checked out, or
+  to which calls may be withdrawn or published.
 - **A failed call frees its people.** Once a process has taken its steps, and before it makes a new
   call, each call that's left can still succeed, and had nobody late when those steps began. A
   call is withdrawn only once it can no longer make a proper team.
@@ -85,7 +114,8 @@ program are at the top of src/main.stet.
   removed only if its process has ended, or the whole time to answer has passed with no yes saved,
   both since the call and since the card was last touched.
 - **Nobody is passed over.** The search gives no role to someone who's ranked behind a person that
-  it leaves out, and who could do that role. The ranking itself is only tested.
+  it leaves out, and who could do that role. Behind a hold, it leaves someone out only if no allowed
+  team has them along with the members who are ranked ahead. The ranking itself is only tested.
 
 The proofs stop at the files. They know a path by the drawer and the name that it was made from,
 and don't cover what's on the disk or what other processes do meanwhile. They also don't show that
@@ -94,9 +124,13 @@ a process's steps come to an end, or that it never panics.
 ## What's only tested
 - That rare skills are spared, and that places decide between equals. Generated boards and random
   drills compare each call with a plain model, src/choosing.tests, which tries every arrangement.
-- That some process does take the steps that are due, soon after an arrival, an answer, a death or a
-  missed deadline, and that each volunteer is told the right thing. Random drills have all of those,
-  with and without `--yes`, and check the rules after each event.
+- That some process does take the steps that are due, soon after an arrival, an answer, a death, a
+  missed deadline or the end of a hold, and that each volunteer is told the right thing. Random
+  drills have all of those, with and without `--yes`, and check the rules after each event.
+- That a hold lasts as long as was asked, and outlasts kills and power cuts, as a release does. That
+  the most urgent village, if it holds, gets a team whenever those who came could make one. A script
+  races 300 real check-ins against 40 holds.
+- What the status says of holds and shortages. The plain model checks "short of" too.
 - That a card is touched when it should be, so that a busy desk, a slow or full disk or a damaged
   file takes nothing from anyone's time to answer. src/holdups.tests draws those.
 - That the files are named, read and written faithfully, that places and requests are numbered in
