@@ -1,7 +1,9 @@
 # Notes
 
 ## Open questions about the spec
-None.
+- Should someone who has accepted a call be able to drop the skill that they were called for? The
+  ticket says that a correction takes no yes back, but rule 3 forbids that team. For now the
+  correction is made and the call falls through, with everyone in their places.
 
 ## Rules that must always hold
 1. Nobody is on two teams.
@@ -17,6 +19,9 @@ None.
    most that the free people could fill at once. The call has to leave that count as high.
 8. Holds keep back no other team, and none once they've ended.
 9. Holding costs nobody their place, their yes or their team.
+10. Correcting skills checks nobody out, and costs nobody their place.
+11. From the reply to a correction on, the status and every new call go by the new skills alone.
+12. Nobody's skills change except by what they type themselves.
 
 ## Other rules
 - A name is the person. Names of volunteers, villages and skills are compared, and shown, in lower
@@ -53,6 +58,16 @@ None.
   damaged file costs nobody their place. Check-ins report such trouble once and keep trying. A
   process that's stopped or hung does miss its call.
 - The time to answer is at least a second.
+- A correction leaves an open call as it is, with its roles and its yeses, unless it drops the skill
+  that its volunteer was called for. Their own time to answer starts afresh, even if the correction
+  can't be saved. Nobody else's does.
+- A yes that's typed before a correction is dealt with first. A correction that comes after the
+  volunteer's team was published, or after they missed a call, changes nothing, and they're told
+  only that news.
+- In a `skills` line, any kind of space separates skills, and so does a comma. Quotes work as in a
+  shell, so `first" "aid` is one skill, and `""` is refused. A typed skill can't contain a double
+  quote.
+- A correction that can't be saved is reported on standard error, and isn't tried again.
 - A name that's checked in already, or on a team, can't check in. The refusal names the team and the
   role, which is how someone whose terminal died finds out.
 - Someone who leaves after their team was published is still on it, and is told so. After a signal
