@@ -6,6 +6,7 @@
 //   requests/VILLAGE.json  what a village needs, and until when it holds people
 //   cards/NAME.json        a check-in, which lasts only while its process holds a lock on the file,
 //                          and whose time to answer a call runs from when the file was last touched
+//   cards/.draft           a corrected card, until it's renamed over the old one
 //   calls/VILLAGE.json     the people who have been asked to go, and which of them have accepted
 //   teams/VILLAGE.json     a call that everyone accepted, moved here by one rename
 import file_details
@@ -280,10 +281,28 @@ pub fn Desk.add_card(self, name: Name, card: Card) -> HeldCard {
 
   @save_counters(Counters { ..@read_counters(), place: card.place })
   path = @path(:cards, name)
+  HeldCard { path, file: write_card(path, card) }
+}
+
+// Puts a corrected card in place of the one that's held, or fails and leaves that as it was. The
+// new one is whole and locked before it gets the name, so the volunteer is checked in throughout.
+// Like any card it isn't synced, since it can't outlast its process.
+pub fn Desk.replace_card(self, name: Name, card: Card) -> HeldCard {
+  // Whoever last made a draft may have failed or been killed.
+  draft = draft_path(@top)
+  io.remove(draft, durable: false)
+
+  file = write_card(draft, card)
+  path = @path(:cards, name)
+  io.rename(draft, path, durable: false)
+  HeldCard { path, file }
+}
+
+fn write_card(path: Path, card: Card) -> io.File {
   file = io.create_new(path, none)
   file.lock(0s)
   file.add(encode(card))
-  HeldCard { path, file }
+  file
 }
 
 pub fn Desk.add_request(self, village: Name, request: Request) {
@@ -328,6 +347,9 @@ fn drawer_path(top: Path, drawer: Drawer) -> Path { "{top}/{drawer.name}" }
 
 fn counters_path(top: Path) -> Path { "{top}/counters.json" }
 
+// Only the process that has the turn writes a draft, so one name does for all.
+fn draft_path(top: Path) -> Path { "{drawer_path(top, :cards)}/.draft" }
+
 fn lock_path(top: Path) -> Path { "{top}/desk" }
 
 // A proof can't read a path, so these go by how it was made.
@@ -345,7 +367,7 @@ spec fn is_file(path: Path, drawer: Drawer, name: Name) -> Bool {
   }
 }
 
-// Leaves out the hidden files of saves that were cut short.
+// Leaves out the hidden files of saves and corrections that were cut short.
 fn Desk.names_in(self, drawer: Drawer) -> List<Name> {
   io.list_names(drawer_path(@top, drawer))
     .filter_map(file => Name.of(try file.strip_suffix(suffix)))

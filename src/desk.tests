@@ -34,6 +34,34 @@ test "a card that a crash cut short is thrown away unread" {
   expect io.list_names("drill/cards").is_empty()
 }
 
+test "a corrected card is held in place of the old one, whatever draft was left behind" {
+  turn = desk_with_request()
+  first = turn.add_card("ann", Card { place: 1, skills: ["medik"] })
+  if each(true, false) { io.save("drill/cards/.draft", "x".repeat(500)) }
+
+  corrected = Card { place: 1, skills: ["medic"] }
+  second = turn.replace_card("ann", corrected)
+  first.release()
+  expect turn.load().cards == Map.of_pairs([("ann", corrected)])
+  expect first.rings() is none and second.rings() is not none
+  expect io.list_names("drill/cards") == ["ann.json"]
+}
+
+test "a correction that only partly fits on the disk leaves the old card held" {
+  turn = desk_with_request()
+  card = Card { place: 1, skills: ["medik"] }
+  held = turn.add_card("ann", card)
+  Disk.free_bytes = each(0, 10)
+  expect turn.replace_card("ann", Card { ..card, skills: ["medic"] }) fails io.Error {
+    reason: :full,
+    ..,
+  }
+
+  board = turn.load()
+  expect board.cards == Map.of_pairs([("ann", card)]) and board.abandoned.is_empty()
+  expect held.rings() is not none
+}
+
 test "the call's own file becomes the team" {
   turn = desk_with_request()
   _ann = turn.add_card("ann", Card { place: 1, skills: ["medic"] })
