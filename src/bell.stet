@@ -12,6 +12,11 @@ pub fn Bell.on(card: Path) -> Bell {
   Bell { watcher }
 }
 
+// A watch is on a file and not its name, so a corrected card needs one of its own.
+pub fn Bell.follow(self, card: Path) {
+  if @watcher is some(watcher) { _ = Watch.add(watcher, card) }
+}
+
 // Returns when the card may have changed, or when the wait is canceled.
 pub fn Bell.wait(self) {
   if @watcher is some(watcher) and Watch.read(watcher) is not :failed(_) | :malformed { return }

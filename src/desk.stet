@@ -359,6 +359,8 @@ pub spec fn is_in(path: Path, drawer: Drawer) -> Bool {
 
 pub spec fn is_counters(path: Path) -> Bool { last counters_path returned made and made == path }
 
+pub spec fn is_draft(path: Path) -> Bool { last draft_path returned made and made == path }
+
 pub spec fn is_lock(path: Path) -> Bool { last lock_path returned made and made == path }
 
 spec fn is_file(path: Path, drawer: Drawer, name: Name) -> Bool {

@@ -19,6 +19,7 @@ claim never uses files except [
   io.make_folders,
   io.save,
   io.remove,
+  io.rename,
   io.rename_new,
   io.create_new,
   io.open_to_write,
@@ -37,18 +38,19 @@ claim before io.save(path, _, _) {
 }
 
 claim before io.remove(path, _) {
-  last desk.Desk.load returned seen
-    and last desk.Desk.path(_, drawer, name) returned made
-    and made == path
-    and match drawer {
-      :teams => false
-      :requests => not seen.teams.has(name)
-      :calls => board.may_withdraw(seen, name)
-      :cards => last Clock.now returned now and board.may_discard(seen, name, now)
-    }
+  desk.is_draft(path)
+    or (last desk.Desk.load returned seen
+      and last desk.Desk.path(_, drawer, name) returned made
+      and made == path
+      and match drawer {
+        :teams => false
+        :requests => not seen.teams.has(name)
+        :calls => board.may_withdraw(seen, name)
+        :cards => last Clock.now returned now and board.may_discard(seen, name, now)
+      })
 }
 
-claim before io.create_new(path, _) { desk.is_in(path, :cards) }
+claim before io.create_new(path, _) { desk.is_in(path, :cards) or desk.is_draft(path) }
 claim before io.open_to_write(path, _, _) { desk.is_in(path, :cards) or desk.is_lock(path) }
 claim never uses io.rename_new except [desk.Desk.publish]
 
@@ -73,16 +75,17 @@ claim before desk.Desk.save_request(_, village, request) {
   last desk.Desk.load returned seen and board.may_save(seen, village, request)
 }
 
-// A process writes one card, as it checks in. After that a card only gains blank lines, and
-// `unlock` is only called as its volunteer leaves.
+// A process adds one card, as it checks in. After that a card only gains blank lines, unless it's
+// corrected, and `unlock` is only called as its volunteer leaves.
 claim before desk.Desk.add_card(_, name, card) {
   desk.Desk.add_card never called
     and last desk.Desk.load returned seen
     and board.may_check_in(seen, name, card)
 }
 
-claim never uses io.create_new except [desk.Desk.add_card]
-claim never uses io.File.add except [desk.Desk.add_card, desk.Desk.ring]
+claim never uses io.create_new except [desk.Desk.add_card, desk.Desk.replace_card]
+claim never uses io.File.add except [desk.Desk.add_card, desk.Desk.replace_card, desk.Desk.ring]
+claim never uses io.rename except [desk.Desk.replace_card]
 claim never uses io.File.write_at except [desk.Desk.stamp]
 claim never uses io.File.unlock except [volunteer.Volunteer.leave]
 

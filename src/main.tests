@@ -687,6 +687,94 @@ test "a call isn't shown once its members are gone, though nobody is left to wit
   })
 }
 
+test "a volunteer corrects their skills, and the calls that follow are shown before their next line"
+    with scenarios {
+  with_drill(() => {
+    succeed("need Clinic medic")
+    typed = """
+      skills
+      skills medic a/b
+      skills medic "first aid
+       SKILLS Radio,"First  Aid", radio cook
+
+      """
+    expect run_command("drill check-in Ann medik", input: typed) == CommandResult {
+      exit_code: 3,
+      stdout: """
+        ann is checked in at place 1, and waiting for a team.
+        Type "skills" and all of your skills, as in: skills medic "first aid"
+        Type "skills" and all of your skills, as in: skills medic "first aid"
+        Type "skills" and all of your skills, as in: skills medic "first aid"
+        Your skills are now radio, first aid, cook. You still have place 1.
+        You're checked out.
+
+        """,
+    }
+
+    expect run_command("drill check-in Ann medik", input: "skills medic\nyes 1\n")
+      == CommandResult {
+        stdout: """
+          ann is checked in at place 2, and waiting for a team.
+          Your skills are now medic. You still have place 2.
+          Call 1: clinic needs you as medic.
+          Type "yes 1" within 120s to accept, or "no" to check out.
+          Go to clinic as medic. Your team: ann (medic).
+
+          """,
+      }
+
+    succeed("need Kalapara medic pilot --urgency 9 --hold 30m")
+    succeed("need Ferry boat")
+    retyped = "skills boat pilot\nskills boat\nyes 2\n"
+    expect run_command("drill check-in Bob medic boat", input: retyped) == CommandResult {
+      stdout: """
+        bob is checked in at place 3, and waiting for a team.
+        Your skills are now boat, pilot. You still have place 3.
+        Your skills are now boat. You still have place 3.
+        Call 2: ferry needs you as boat.
+        Type "yes 2" within 120s to accept, or "no" to check out.
+        Go to ferry as boat. Your team: bob (boat).
+
+        """,
+    }
+
+    expect run_command("drill status").stdout == """
+      Teams:
+        clinic: ann (medic)
+        ferry: bob (boat)
+      Calls: none
+      Villages waiting:
+        kalapara, urgency 9: medic, pilot; holding 30m; short of medic, pilot
+      Volunteers waiting: none
+
+      """
+  })
+}
+
+test "a corrected check-in keeps its place and its name, and hears of a call as quickly"
+    with scenarios {
+  with_drill(() => {
+    ann = arrive("ann medik boat")
+    _ = arrive("bob medic")
+    say(ann, "skills medic")
+    say(ann, "skills boat a/b")
+    expect listed("Volunteers") == "1. ann: medic; 2. bob: medic"
+    refuse("check-in ann boat", `"ann" is already checked in at another terminal`)
+
+    wait(each(0..5) * 100ms)
+    succeed("need kalapara medic")
+    wait(50ms)
+    expect ann.stdout().contains("kalapara needs you")
+  })
+}
+
+test "a check-in with --yes takes no correction" with scenarios {
+  with_drill(() => {
+    say(arrive("ann medik --yes"), "skills medic")
+    expect listed("Volunteers") == "1. ann: medik"
+  })
+}
+
 // Whichever two of these form the first team, the other two can form the second.
 const crowd: List<Text> = ["ann medic boat", "bob medic", "cy boat", "di medic boat"]
 

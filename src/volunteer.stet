@@ -36,6 +36,7 @@ type Volunteer {
   name: Name,
   place: Size,
   card: HeldCard,
+  bell: Bell,
   accepts_any: Bool,
   accepted_call: Size? = none,    // the last one that the volunteer said yes to
   standing: Standing = :waiting,  // as the volunteer was last told
@@ -68,7 +69,6 @@ pub fn serve(top: Path, name: Name, skills: Skills, accepts_any: Bool) -> u8 {
 
   var volunteer = check_in(top, name, skills, accepts_any)
   var keyboard = Keyboard.new(is_used: not accepts_any)
-  bell = Bell.on(volunteer.card.path)
   Console.print("{name} is checked in at place {volunteer.place}, and waiting for a team.")
   loop {
     invariant volunteer.name == name and volunteer.accepts_any == accepts_any
@@ -77,8 +77,10 @@ pub fn serve(top: Path, name: Name, skills: Skills, accepts_any: Bool) -> u8 {
     volunteer.attend()
     if volunteer.standing.exit_code() is some(code) { return code }
 
-    var answers =
-      tasks.limit_waits(tick, () => tasks.race(() => keyboard.read(), () => bell.wait())).0
+    var answers = tasks.limit_waits(
+      tick,
+      () => tasks.race(() => keyboard.read(), () => volunteer.bell.wait()),
+    ).0
     if tasks.is_canceled() { answers = [:leave] }
     for answer in answers {
       invariant volunteer.name == name and volunteer.accepts_any == accepts_any
@@ -112,7 +114,8 @@ fn check_in(top: Path, name: Name, skills: Skills, accepts_any: Bool) -> Volunte
 
   place = board.counters.place + 1
   card = turn.add_card(name, Card { place, skills: Set.of(skills).keys() })
-  Volunteer { top, name, place, card, accepts_any, next_look: Clock.monotonic() }
+  bell = Bell.on(card.path)
+  Volunteer { top, name, place, card, bell, accepts_any, next_look: Clock.monotonic() }
 }
 
 fn Volunteer.hear(edit self, answer: Answer) {
@@ -131,7 +134,61 @@ fn Volunteer.hear(edit self, answer: Answer) {
       }
     )
     :leave => @tell(as_cleanup(() => @leave()))
+    :correct(skills) => {
+      // A yes that was typed first may complete the team, so it mustn't be overtaken.
+      if @has_business { @attend() }
+      if @standing.exit_code() is none { @correct(skills) }
+    }
+    :bad_skills =>
+      Console.print(`Type "skills" and all of your skills, as in: skills medic "first aid"`)
   }
+}
+
+fn Volunteer.correct(edit self, skills: Skills) {
+  is_saved = @save_skills(skills) catch e {
+    if not tasks.is_canceled() {
+      Log.line(
+        "muster: your new skills couldn't be saved, so you're still checked in with the old ones: {e}"
+      )
+    }
+
+    return
+  }
+
+  if is_saved {
+    Console.print("Your skills are now {skills.join(", ")}. You still have place {@place}.")
+  }
+
+  // Any news is shown before the next line is heard, since that may be the answer to it.
+  @has_business = true
+  @attend()
+}
+
+// Returns false if it's too late, because the volunteer is on a team or has missed a call.
+fn Volunteer.save_skills(edit self, skills: Skills) -> Bool {
+  // No yes can be heard during this turn, so the card is touched after it, however it goes.
+  turn = @queue_for_turn()
+  {
+    if not @is_in_line(turn.load()) { return false }
+    @card = turn.replace_card(@name, Card { place: @place, skills })
+  } catch e {
+    @card.touch()
+    fail e
+  }
+
+  @card.touch()
+  @bell.follow(@card.path)
+
+  // The correction stands even if these steps fail. The next turn tries again, and reports that.
+  _ = turn.settle() catch _ {}
+  true
+}
+
+// The card that has this volunteer's name is their own, and they aren't on a team yet.
+fn Volunteer.is_in_line(self, board: Board) -> Bool {
+  @card.rings() is not none
+    and board.cards.get(@name)?.place == @place
+    and posting_in(board.teams, @name) is none
 }
 
 // It's too late to leave once the team is published, and then the volunteer has to be told so.
