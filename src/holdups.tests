@@ -100,3 +100,37 @@ test "a volunteer misses a call only by staying silent for the whole time after 
     }
   })
 }
+
+test "a correction takes nothing from the time to answer, whether or not it's saved" (
+  holdup: Holdup,
+  to_answer: Seconds,
+  lasts: Seconds,
+  has_inotify: Bool,
+) with scenarios {
+  set_time_limit(120s)
+  scenarios.run(program.main, autostart: false, () => {
+    if not has_inotify {
+      main_host().edit_disk(disk => { disk.max_watches = 0 })
+    }
+
+    expect run_command("drill open").exit_code == 0
+    ann = start_command("drill check-in ann medic")
+    bob = start_command("drill check-in bob boat --yes")
+    wait(1s)
+    expect run_command("drill need teknaf medic boat --answer-within {to_answer}s").exit_code == 0
+    while not ann.stdout().contains(`Type "yes 1"`) { wait(step) }
+
+    // The yes is typed at the last moment, while the process may still be busy with the correction.
+    wait(to_answer * 1s - step * 3)
+    during(holdup, () => {
+      ann.type_text("skills medic radio\n")
+      wait(step)
+      ann.type_text("yes 1\n")
+      wait(lasts * 5s)
+    })
+
+    expect ann.wait_for_exit(5s) == 0 and bob.wait_for_exit(5s) == 0
+    expect ann.stdout().contains("Your skills are now")
+      != ann.stderr().contains("couldn't be saved")
+  })
+}
