@@ -13,6 +13,7 @@ type Event =
   | arrive(Person, Few, accepts_any: Bool)
   | accept(Person)
   | all_accept
+  | correct(Person, Few)
   | decline(Person)
   | kill(Person)
   | need(Village, Few, is_urgent: Bool, is_patient: Bool)
@@ -30,6 +31,7 @@ data Present {
   skills: List<Skill>,
   accepts_any: Bool,
   said_yes_to: Int? = none,
+  minutes_since_asked: Int = 0,
 }
 
 data Need { roles: List<Skill>, urgency: Size, minutes_to_answer: Int, minutes_held: Int = 0 }
@@ -41,7 +43,6 @@ data Drill {
   calls: Map<Village, Roster> = Map(),
   teams: Map<Village, Roster> = Map(),
   last_call: Int = 0,
-  minutes_left: Map<Int, Int> = Map(),  // by call
 }
 
 fn Present.has_agreed(self, roster: Roster) -> Bool { @accepts_any or @said_yes_to == roster.call }
@@ -68,6 +69,13 @@ fn Drill.accept(edit self, person: Person) {
   member.process.type_text("yes {roster.call}\n")
 }
 
+// A check-in with --yes reads nothing.
+fn Drill.correct(edit self, person: Person, skills: Few) {
+  edit one = @present.get(person) else return
+  one.process.type_text("skills {spelled(skills)}\n")
+  if not one.accepts_any { (one.skills, one.minutes_since_asked) = (skills, 0) }
+}
+
 fn Drill.ask(edit self, village: Village, need: Need) {
   var options = "--urgency {need.urgency} --answer-within {need.minutes_to_answer}m"
   if need.minutes_held > 0 { options += " --hold {need.minutes_held}m" }
@@ -85,16 +93,14 @@ fn Drill.set_hold(edit self, village: Village, command: Str, minutes: Int) {
 // Checks out those who have let a call's time run out, and returns their processes.
 fn Drill.pass_hour(edit self) -> List<HostProcess> {
   for _, edit need in @needs { need.minutes_held -= 60 }
+  for _, edit one in @present { one.minutes_since_asked += 60 }
 
   var late = List<HostProcess>()
-  for roster in @calls.values() {
-    edit left = @minutes_left.get(roster.call) else panic("each call was noted")
-    left -= 60
-    if left > 0 { continue }
-
+  for village, roster in copy @calls {
+    minutes_to_answer = @needs.get(village)?.minutes_to_answer else panic("the village didn't ask")
     for person in people_in(roster) {
       member = copy @present.get(person) else panic("someone absent was called")
-      if not member.has_agreed(roster) {
+      if not member.has_agreed(roster) and member.minutes_since_asked > minutes_to_answer {
         late.push(member.process)
         _ = @present.swap_remove(person)
       }
@@ -118,6 +124,7 @@ fn Drill.play(edit self, event: Event) {
     }
     :accept(person) => @accept(person)
     :all_accept => for person in Person.all { @accept(person) }
+    :correct(person, skills) => @correct(person, skills)
     :decline(person) => if @present.swap_remove(person) is some(gone) {
       if gone.accepts_any { gone.process.signal(:int) } else { gone.process.type_text("no\n") }
       expect gone.process.wait_for_exit(1s) == if gone.accepts_any { 130 } else { 3 }
@@ -176,13 +183,16 @@ fn Drill.check_roster(self, village: Village, roster: Roster) -> Bool {
   members.all(member => member.has_agreed(roster))
 }
 
-// A call lasts for as long as its request and all of its members do. The people and villages that
-// are left over get just the calls that the model makes. Under --yes, a new one may be a team
-// already.
+// A call lasts for as long as its request does, and its members with the skills for their roles.
+// The people and villages that are left over get just the calls that the model makes. Under --yes,
+// a new one may be a team already.
 fn Drill.check_choices(edit self, rosters: [(Village, Roster)]) {
   var free = copy @present, needs = copy @needs
   for village, call in @calls {
-    lasts = @needs.has(village) and people_in(call).all(person => @present.has(person))
+    lasts = @needs.has(village) and call.seats.all(seat => @present.any((person, one) => {
+      person.name == seat.name and one.skills.any(skill => skill.name == seat.role)
+    }))
+
     expect rosters.any(((_, roster)) => roster.call == call.call) == lasts
     if lasts {
       free.retain((person, _) => not people_in(call).has(person))
@@ -209,8 +219,11 @@ fn Drill.check_choices(edit self, rosters: [(Village, Roster)]) {
       places: roster.seats.map(seat => Int(seat.place)).sorted(),
     })
 
-    @minutes_left[roster.call] =
-      needs.get(village)?.minutes_to_answer else panic("the village wasn't waiting")
+    for person in people_in(roster) {
+      edit member = @present.get(person) else panic("someone absent was called")
+      member.minutes_since_asked = 0
+    }
+
     @last_call = roster.call
   }
 
@@ -245,11 +258,14 @@ fn Drill.check(edit self) {
 
   for village, roster in calls { expect not @check_roster(village, roster) }
 
-  // Everyone else is still waiting, in the place that they got when they arrived.
+  // Everyone else is still waiting, in the place that they got when they arrived, and with the
+  // skills that they last gave.
   free = @present.keys().filter(person => not busy.has(person))
   for person, one in @present {
     expect one.process.exit_code() is none
     expect shown.contains(" {one.place}. {person.name}:") == free.has(person)
+    skills = Set.of(one.skills).keys().map(skill => skill.name).join(", ")
+    if free.has(person) { expect shown.contains(" {person.name}: {skills}\n") }
   }
 
   // No village is left waiting that the free people could staff, even with those who have just been
@@ -302,6 +318,39 @@ test "every rule holds throughout a random drill that begins with a hold" (
     needs: List<Event> = [:hold_out(:amtali, held), :need(:kalapara, roles, false, false)]
     arrivals = List.filled_by(3, at => Event.arrive(Person.all[at], first[at].0, first[at].1))
     _ = play_all(needs + arrivals + events)
+  })
+}
+
+// A correction seldom meets a call or a hold in the drills above, so these have one at every step.
+test "every rule holds throughout a random drill that's full of corrections" (
+  first: [Few; 5],
+  held: Few,
+  roles: [Few; 2],
+  steps: [(Person, Few, Event); 6],
+) with scenarios {
+  set_time_limit(300s)
+  scenarios.run(program.main, autostart: false, () => {
+    var events = List.filled_by(5, at => Event.arrive(Person.all[at], first[at], false))
+    events.push(:need(:kalapara, roles[0], false, true))
+    events.push(:hold_out(:amtali, held))
+    events.push(:need(:teknaf, roles[1], false, false))
+    for (person, skills, event) in steps { events += [Event.correct(person, skills), event] }
+    _ = play_all(events)
+  })
+}
+
+test "a correction starts only its own volunteer's time afresh" with scenarios {
+  scenarios.run(program.main, autostart: false, () => {
+    drill = play_all([
+      :arrive(:ann, [:medic], false),
+      :arrive(:bob, [:boat], false),
+      :need(:amtali, [:medic, :boat], false, true),
+      :hour_passes,
+      :correct(:ann, [:medic, :radio]),
+      :hour_passes,
+    ])
+
+    expect drill.present.keys() == [:ann]
   })
 }
 
