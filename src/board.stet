@@ -107,6 +107,11 @@ pub spec fn may_check_in(board: Board, name: Name, card: Card) -> Bool {
     and card.place > board.counters.place
 }
 
+// A corrected card has the place of the one that it replaces, whose volunteer has no team yet.
+pub spec fn may_correct(board: Board, name: Name, card: Card) -> Bool {
+  board.cards.get(name)?.place == card.place and not is_on_any(board.teams, name)
+}
+
 // Checked in, and neither called nor on a team.
 spec fn is_free(board: Board, name: Name) -> Bool {
   board.cards.has(name) and not is_on_any(board.calls, name) and not is_on_any(board.teams, name)
@@ -309,6 +314,33 @@ pub proof fn holds_cost_nothing(before: Board, after: Board, name: Name, now: Mo
   claim may_discard(after, name, now) == may_discard(before, name, now)
   claim may_withdraw(after, name) == may_withdraw(before, name)
   claim may_publish(after, name) == may_publish(before, name)
+}
+
+// A correction gets nobody checked out. It ends a call just if it drops the skill that its
+// volunteer was called for.
+pub proof fn corrections_cost_nothing(
+  before: Board,
+  after: Board,
+  name: Name,
+  card: Card,
+  now: Moment,
+) {
+  require may_correct(before, name, card)
+  require identical(after, Board { ..before, cards: after.cards })
+  require every other: Name {
+    after.cards.get(other) == if other == name { card } else { before.cards.get(other) }
+  }
+
+  claim every other: Name {
+    may_discard(after, other, now) == may_discard(before, other, now)
+  }
+
+  claim every village, roster in before.calls {
+    if is_sound(before, village, roster) {
+      may_withdraw(after, village)
+        == any seat in roster.seats { seat.name == name and not card.skills.has(seat.role) }
+    }
+  }
 }
 
 // Returns none when there's nothing to do until someone arrives, answers, leaves or is late.

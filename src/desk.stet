@@ -288,6 +288,12 @@ pub fn Desk.add_card(self, name: Name, card: Card) -> HeldCard {
 // new one is whole and locked before it gets the name, so the volunteer is checked in throughout.
 // Like any card it isn't synced, since it can't outlast its process.
 pub fn Desk.replace_card(self, name: Name, card: Card) -> HeldCard {
+  claim if succeeds { io.rename returned _ }
+  claim if fails { io.rename never returned _ }
+  claim before io.rename(from, to, _) {
+    is_draft(from) and is_file(to, :cards, name) and write_card(from, card) returned _
+  }
+
   // Whoever last made a draft may have failed or been killed.
   draft = draft_path(@top)
   io.remove(draft, durable: false)
@@ -299,6 +305,11 @@ pub fn Desk.replace_card(self, name: Name, card: Card) -> HeldCard {
 }
 
 fn write_card(path: Path, card: Card) -> io.File {
+  claim if succeeds { io.File.lock returned _ and io.File.add returned _ }
+  claim before io.File.add(_, added) {
+    last encode<Card>(record) returned text and record == card and added == text.bytes
+  }
+
   file = io.create_new(path, none)
   file.lock(0s)
   file.add(encode(card))

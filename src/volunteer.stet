@@ -3,7 +3,7 @@ import io
 import system
 import tasks
 import ./bell { Bell }
-import ./board { Board, Posting, is_acceptance, may_call, posting_in }
+import ./board { Board, Posting, is_acceptance, may_call, may_correct, posting_in }
 import ./desk { Desk, HeldCard }
 import ./keyboard { Answer, Keyboard }
 import ./names { Name }
@@ -51,6 +51,10 @@ spec fn has_said_yes(call: Size) -> Bool {
   any Keyboard.read(_) returned answers { answers.has(:accept(call)) }
 }
 
+spec fn has_typed(skills: Skills) -> Bool {
+  any Keyboard.read(_) returned answers { answers.has(:correct(skills)) }
+}
+
 // Returns the exit code: 0 on a team, and 3 if checked out without one. If it's canceled, as by
 // Ctrl-C, the volunteer leaves.
 pub fn serve(top: Path, name: Name, skills: Skills, accepts_any: Bool) -> u8 {
@@ -60,6 +64,15 @@ pub fn serve(top: Path, name: Name, skills: Skills, accepts_any: Bool) -> u8 {
       and ((last Clock.now returned now and may_call(seen, village, roster, now))
         or (is_acceptance(seen, village, roster, name)
           and (accepts_any or has_said_yes(roster.call))))
+  }
+
+  // A process corrects only its own volunteer's card, to skills that they typed, and keeps its
+  // place.
+  claim before Desk.replace_card(_, owner, card) {
+    owner == name
+      and has_typed(card.skills)
+      and last Desk.load returned seen
+      and may_correct(seen, owner, card)
   }
 
   // Nobody is told of a team that a power cut could take back.
@@ -166,6 +179,15 @@ fn Volunteer.correct(edit self, skills: Skills) {
 
 // Returns false if it's too late, because the volunteer is on a team or has missed a call.
 fn Volunteer.save_skills(edit self, skills: Skills) -> Bool {
+  // So the reply is right about which skills stand.
+  claim (succeeds and result) == Desk.replace_card returned _
+  claim before Desk.replace_card(_, owner, card) {
+    owner == old @name
+      and card.skills == skills
+      and last Desk.load returned seen
+      and may_correct(seen, owner, card)
+  }
+
   // No yes can be heard during this turn, so the card is touched after it, however it goes.
   turn = @queue_for_turn()
   {
