@@ -188,7 +188,8 @@ fn Volunteer.save_skills(edit self, skills: Skills) -> Bool {
       and may_correct(seen, owner, card)
   }
 
-  // No yes can be heard during this turn, so the card is touched after it, however it goes.
+  // No call can be shown or answered during this turn. So the card is touched before anyone looks
+  // for late members, whether that's this process or the next to get the desk.
   turn = @queue_for_turn()
   {
     if not @is_in_line(turn.load()) { return false }
@@ -198,11 +199,12 @@ fn Volunteer.save_skills(edit self, skills: Skills) -> Bool {
     fail e
   }
 
-  @card.touch()
   @bell.follow(@card.path)
+  @card.touch()
 
   // The correction stands even if these steps fail. The next turn tries again, and reports that.
   _ = turn.settle() catch _ {}
+  @card.touch()
   true
 }
 
