@@ -294,11 +294,16 @@ pub fn Desk.replace_card(self, name: Name, card: Card) -> HeldCard {
     is_draft(from) and is_file(to, :cards, name) and write_card(from, card) returned _
   }
 
-  // Whoever last made a draft may have failed or been killed.
+  // Whoever last made a draft may have been killed.
   draft = draft_path(@top)
   io.remove(draft, durable: false)
 
-  file = write_card(draft, card)
+  file = write_card(draft, card) catch e {
+    // If it has filled the disk, it's in the way of everyone's turns.
+    io.remove(draft, durable: false) catch _ {}
+    fail e
+  }
+
   path = @path(:cards, name)
   io.rename(draft, path, durable: false)
   HeldCard { path, file }

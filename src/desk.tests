@@ -59,7 +59,7 @@ test "a correction that only partly fits on the disk leaves the old card held" {
 
   board = turn.load()
   expect board.cards == Map.of_pairs([("ann", card)]) and board.abandoned.is_empty()
-  expect held.rings() is not none
+  expect held.rings() is not none and io.list_names("drill/cards") == ["ann.json"]
 }
 
 test "the call's own file becomes the team" {
