@@ -31,11 +31,23 @@ Ann shifts to the boat to make room for him, and types her answer:
 | `cancel VILLAGE` | Takes back a request whose team isn't published yet. |
 | `hold VILLAGE TIME` | Starts or replaces the village's hold, counted from now. |
 | `release VILLAGE` | Ends its hold, if it has one. |
-| `check-in NAME SKILL…` | Waits for a team. `no`, Ctrl-D or Ctrl-C checks out. With `--yes` it reads no input. |
+| `check-in NAME SKILL…` | Waits for a team. `skills …` corrects the skills. `no`, Ctrl-D or Ctrl-C checks out. With `--yes` it reads no input. |
 | `status` | Lists the teams, the open calls, and the villages and volunteers who are waiting, with what each village is short of. |
 
 The exit code is 1 for a refusal or a failure, and 2 for a mistake on the command line. A check-in
 exits with 0 on a team, and otherwise with 3, or by the signal that stopped it.
+
+## Correcting skills
+A volunteer who's checked in can type `skills` and all of their skills, which replace the old ones.
+Spaces or commas separate them, and a skill that has either goes in double quotes:
+
+    skills medic, boat "first aid"
+    Your skills are now medic, boat, first aid. You still have place 4.
+
+Any call that this makes possible is made at once. A correction isn't an answer, so a call that's
+open stays open, with its yeses, and the volunteer's time to answer starts afresh. But if they drop
+the skill that they were called for, the call falls through, and everyone keeps their place. If a
+correction can't be saved, they're told so and stay checked in with their old skills.
 
 ## Holding people
 When volunteers trickle in, small teams can take each arrival before an urgent village has enough.
@@ -67,6 +79,7 @@ lasts at least a second. When it ends, the teams that it kept back are called wi
 
 ## How it works
 A check-in holds an flock on its card in cards/, so the kernel checks it out however it dies.
+To correct it, the process writes and locks a new card, and renames that over the old one.
 Processes take short turns under a second lock, and whoever has the turn takes every step that's
 due. A call is a file in calls/ that collects its members' acceptances. After the last one, a single
 rename moves it to teams/. Nobody owns an assembly, so any process carries on from one that was
@@ -78,7 +91,8 @@ people, src/desk.stet has the files and locks, and src/volunteer.stet is the wai
 
 Turns take longer as more people wait. On four cores, 200 check-ins started at once took 3 s to get
 in line and 3 s to form 40 teams. With 1,200, each took a little over a minute. With holds, 300
-check-ins at once took 3 to 7 s in all, and 11 s when 300 villages were holding.
+check-ins at once took 3 to 7 s in all, and 11 s when 300 villages were holding. 300 corrections at
+once, which made 100 calls, took about 3 s.
 
 ## What's proved
 These are about the drill as a process has just read it from the folder. The rules for the whole
@@ -109,10 +123,14 @@ program are at the top of src/main.stet.
 - **A failed call frees its people.** Once a process has taken its steps, and before it makes a new
   call, each call that's left can still succeed, and had nobody late when those steps began. A
   call is withdrawn only once it can no longer make a proper team.
-- **Places are kept.** A process writes one card, with a place behind the last that was given out.
-  After that, a card only gains blank lines, which is all that withdrawing a call does to it. It's
-  removed only if its process has ended, or the whole time to answer has passed with no yes saved,
-  both since the call and since the card was last touched.
+- **Places are kept.** A process adds one card, with a place behind the last that was given out.
+  Apart from corrections, a card then only gains blank lines, which is all that withdrawing a call
+  does to it. It's removed only if its process has ended, or the whole time to answer has passed
+  with no yes saved, both since the call and since the card was last touched.
+- **Only you correct your skills.** A process replaces only the card with its own volunteer's name,
+  before they have a team, by one with the same place and with skills that came from its keyboard.
+  Other skills on a card make no difference to who may be checked out, and spoil a call only if its
+  member has dropped the skill for their role.
 - **Nobody is passed over.** The search gives no role to someone who's ranked behind a person that
   it leaves out, and who could do that role. Behind a hold, it leaves someone out only if no allowed
   team has them along with the members who are ranked ahead. The ranking itself is only tested.
@@ -130,6 +148,10 @@ a process's steps come to an end, or that it never panics.
 - That a hold lasts as long as was asked, and outlasts kills and power cuts, as a release does. That
   the most urgent village, if it holds, gets a team whenever those who came could make one. A script
   races 300 real check-ins against 40 holds.
+- That a `skills` line is understood and gets the right reply, that the status and new calls then go
+  by the new skills, and that the card stays locked and the time to answer gets no shorter
+  meanwhile. The random drills have corrections, another test tries each single fault during one,
+  and a script has 100 real check-ins correct their skills at once.
 - What the status says of holds and shortages. The plain model checks "short of" too.
 - That a card is touched when it should be, so that a busy desk, a slow or full disk or a damaged
   file takes nothing from anyone's time to answer. src/holdups.tests draws those.
