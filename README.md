@@ -95,51 +95,52 @@ check-ins at once took 3 to 7 s in all, and 11 s when 300 villages were holding.
 once, which made 100 calls, took about 3 s.
 
 ## What's proved
-These are about the drill as a process has just read it from the folder. The rules for the whole
-program are at the top of src/main.stet.
-- **Teams are proper.** A call is renamed into a team only if the village has no team yet, and each
-  role that it asked for has a different person, who is still checked in, has the skill, is marked
-  as having accepted and is on no other team. That's checked before every rename, and it's proved
-  that the check means this and is never skipped.
-- **Teams stay.** No command saves over a team's file, removes it, moves it or opens it for writing.
-  The teams are synced before a check-in is told where to go, before the status is read, and before
-  a refusal mentions one. So are the requests, before the status is read, and before a village is
-  told that it has or hasn't asked.
-- **Calls are proper.** A new call has a different, qualified person for each role, however they
-  were shifted. None of them is on another call or a team, and none starts out as having accepted.
-- **Nobody accepts for anyone else.** The only other thing that's saved in a call's file is that
-  same call with the process's own volunteer marked as having accepted. That takes `--yes`, or a yes
-  from the keyboard with that call's number. Making sense of the typed line is only tested.
-- **Holds are kept.** Without a new call's members, the free people could still fill as many roles
-  at once for the waiting, holding villages ahead of it. Such a team is allowed, and so is any team
-  for a village that has no running hold ahead of it.
-- **A team is called whenever one is allowed, and the most urgent first.** No call is made while
-  there's an allowed team for a village that's more urgent, or as urgent with an earlier request.
-  Once a process has taken its steps, no waiting village has one, by any arrangement of the free
-  people. That the people who are picked under a hold make a whole team is checked on every call.
-- **Holding costs nobody anything that they have.** Once a village has asked, only the hold in its
-  request is ever changed, unless it cancels. Holds make no difference to who may be checked out, or
-  to which calls may be withdrawn or published.
-- **A failed call frees its people.** Once a process has taken its steps, and before it makes a new
-  call, each call that's left can still succeed, and had nobody late when those steps began. A
-  call is withdrawn only once it can no longer make a proper team.
-- **Places are kept.** A process adds one card, with a place behind the last that was given out.
-  Apart from corrections, a card then only gains blank lines, which is all that withdrawing a call
-  does to it. It's removed only if its process has ended, or the whole time to answer has passed
-  with no yes saved, both since the call and since the card was last touched.
-- **Only you correct your skills.** A process replaces only the card with its own volunteer's name,
-  before they have a team, by one with the same place and with skills that came from its keyboard.
-  Other skills on a card make no difference to who may be checked out, and spoil a call only if its
-  member has dropped the skill for their role.
-- **Nobody is passed over.** The search gives no role to someone who's ranked behind a person that
-  it leaves out, and who could do that role. Behind a hold, it leaves someone out only if no allowed
-  team has them along with the members who are ranked ahead. The ranking itself is only tested.
-
-The proofs stop at the files. They know a path by the drawer and the name that it was made from,
-and don't cover what's on the disk or what other processes do meanwhile. They also don't show that
-a process's steps come to an end, or that it never panics.
+Each rule is about what one process does, given the drill as it has just read it. The proofs don't
+cover what's really on the disk, or what other processes do meanwhile. Nor do they show that a
+process finishes its steps, or never panics. The claims for the whole program are at the top of
+src/main.stet.
+- **Teams are proper.** A call becomes a team only if the village has none yet, and each role that
+  it asked for has a different person. Each of them is still checked in, has the skill, is marked as
+  having accepted and is on no other team. That's checked every time, and it's proved that the check
+  means this and is never skipped.
+- **Teams stay.** No command overwrites, moves or removes a team's file. Teams are synced to the
+  disk before a check-in, the status or a refusal mentions one. Requests are synced before the
+  status lists them, and before a village is told that it has or hasn't asked.
+- **Calls are proper.** A new call has a different, qualified person for each role. None of them is
+  on another call or a team, and none starts out as having accepted.
+- **Nobody accepts for anyone else.** The only change that a process makes to a call is to mark its
+  own volunteer as having accepted. That takes `--yes`, or a typed yes with that call's number.
+- **Holds are kept.** A new call takes only people whom the waiting, holding villages ahead of it
+  can spare: without them, as many of those villages' roles could still be filled at once. Any team
+  that meets this is allowed. With no running hold ahead of a village, every team is.
+- **An allowed team is called, and the most urgent first.** No call is made while there's an allowed
+  team for a waiting village that's ahead. Once a process has taken its steps, no waiting village
+  has an allowed team, however the free people are arranged. That the people who are picked under a
+  hold make a whole team is checked on every call.
+- **A hold costs nobody their place, their yes or their team.** Holds make no difference to who may
+  be checked out, or to which calls may fall through or become teams. Saving a request again changes
+  only its hold. That only `cancel` removes a request is only tested.
+- **A failed call frees its people.** A call is withdrawn only once it can't make a proper team. No
+  such call is left, nor one with a member whose time had run out, when a process makes a new call
+  or finishes its steps.
+- **Nobody takes your place away.** A check-in gets a place behind the last that was recorded, and
+  neither a failed call nor a correction changes it. A card is removed only if its lock is gone, as
+  when its process ends, or if its volunteer let the whole time to answer pass with no yes saved.
+  That time runs from the call or the card's last touch, whichever is later. That a process stays
+  running, and keeps its lock, for as long as its volunteer is waiting is only tested.
+- **You correct only your own skills.** A process replaces only its own volunteer's card, before
+  they have a team, and with skills that they typed. The change of skills gets nobody checked out,
+  and spoils a call only if it drops the skill that they were called for. That a correction writes
+  nothing into anyone else's card is only tested.
+- **The search follows the ranking.** People are ranked so as to spare rare skills. With no hold
+  ahead, the search never gives a role to someone while leaving out a better-ranked person who could
+  do it. Behind a hold, it leaves someone out only if no allowed team has both them and the
+  better-ranked members. The ranking, and that the search's choice is the one called, are only
+  tested.
 
 ## What's only tested
+- That the command line and typed answers are understood, so that the rules above get the names,
+  skills, roles, urgency, `--yes` and yeses that people gave.
 - That rare skills are spared, and that places decide between equals. Generated boards and random
   drills compare each call with a plain model, src/choosing.tests, which tries every arrangement.
 - That some process does take the steps that are due, soon after an arrival, an answer, a death, a
@@ -154,10 +155,12 @@ a process's steps come to an end, or that it never panics.
   and a script has 100 real check-ins correct their skills at once.
 - What the status says of holds and shortages. The plain model checks "short of" too.
 - That a card is touched when it should be, so that a busy desk, a slow or full disk or a damaged
-  file takes nothing from anyone's time to answer. src/holdups.tests draws those.
-- That the files are named, read and written faithfully, that places and requests are numbered in
-  order, that a card stays locked, and that the locks keep turns apart. A script races 200 real
-  processes and kills some of them.
+  file takes nothing from anyone's time to answer. src/holdups.tests draws those. A terminal that's
+  paused with Ctrl-S does lose that time, as REVIEWS.md shows.
+- That places, requests and calls are numbered in order, with no number used twice. That's what
+  keeps a yes to one call from counting for a later one.
+- That the files are named, read and written faithfully, that a card stays locked, and that the
+  locks keep turns apart. A script races 200 real processes and kills some of them.
 - That a team is whole and outlasts a power cut once anyone has been told of it, and that the others
   keep their places, under simulated kills, power cuts and disk errors. The gate tries every single
   fault as the last member accepts or declines, and about 500 of 3,750 as a crowd arrives.
