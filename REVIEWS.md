@@ -59,3 +59,82 @@ I saw each of these. They're allowed by the notes or look deliberate, but could 
   of 300. No command took a second.
 
 I didn't try changing the clock, separate accounts, a really full disk or a power cut.
+
+## 2027-01-09, a second look, of 6682d1d
+Three bugs, worst first. None shows in a small drill on a healthy disk. The code is the same as in
+the review above, so its bug is still open too.
+
+### Bug: once counters.json is lost, an old yes sends someone to a village that never asked them
+Input, on a fresh drill:
+1. Ann runs `muster d check-in Ann medic`, and Bob runs `muster d check-in Bob boat`.
+2. `muster d need Near medic boat`. Ann types `yes 1`. Then `muster d cancel Near`.
+3. Empty the file, by `: > d/counters.json`. `status` now fails, and says that it's damaged.
+4. Clear the trouble by `rm d/counters.json`, or by putting back a copy from before step 2.
+5. `muster d need Far medic`.
+
+Right answer: Ann is asked about Far, or else the drill goes on refusing to run. SPEC.md says that a
+team is published only with people who accepted. NOTES.md says "A yes has to name its call, and
+counts for no other". Step 4 is a likely thing to do, since nothing says how to mend the file, and
+removing a damaged file is the cure in the project's own tests.
+
+What it did: with no call and no warning, it told Ann `Go to far as medic. Your team: ann (medic).`
+That team can't be undone. After the `rm`, places were also given out again. Newcomers Cy and Di got
+1 and 2, while Bob still had 2, and Cy was called for a boat ahead of him.
+
+### Bug: when a hold ends with 1,000 people waiting, the drill stalls for three minutes
+Input, on four cores, with the `stet release` build:
+
+    muster d need top pilot $(yes medic | head -1000) --urgency 9 --hold 1h
+    for v in $(seq 200); do muster d need v$v medic medic medic medic medic; done
+    # Start 1,000 of `muster d check-in cN medic --yes`, each once the last is in line. Then:
+    muster d release top
+
+Right answer: seconds. README.md says that when a hold ends, "the teams that it kept back are called
+within about a second", and that 1,200 check-ins took a little over a minute to form their teams.
+With no hold, the same 1,000 waiting people formed the same 200 teams in 21 s as the villages asked.
+
+What it did: the last team came after 191 s, and 197 s in a second run. After a minute, only about
+120 people had been told of their call. A `status` that was started just after the `release` took
+175 s and 186 s. Without `--yes`, it took 90 s just to show everyone their call. The teams all
+formed, and nobody was checked out. The same drill took 11 s with 500 people, and 39 s with 700.
+
+### Bug: a yes that's typed in time is lost if the disk is slow to refuse it
+Input, on a fresh drill:
+1. Ann runs `muster d check-in Ann medic`, and Bob runs `muster d check-in Bob boat --yes`.
+2. Make each of Ann's syncs fail after 3 s, by
+   `strace -f -o /dev/null -p ANNS_PID -e inject=fsync:error=ENOSPC:delay_enter=3000000`.
+3. `muster d need V medic boat --answer-within 2s`. Ann types `yes 1` at once.
+
+Right answer: she stays checked in, and her yes is saved once the disk recovers. NOTES.md says that
+her time "doesn't run out while their process is waiting to show a call or to save a yes". That's
+what happens if the syncs fail at once, or take 3 s and succeed.
+
+What it did: it said `you keep your place, but teams can't be assembled just now`, and then `You
+didn't accept a call in time, so you're checked out.` Bob's call fell through. An EIO after 0.7 s
+did the same with `--answer-within 1s`. I saw it only with such short times to answer.
+
+### For the owner to decide
+- **A later yes can overtake a no.** Ann accepts and then types `no` while the desk is busy. Bob
+  gives the last yes 2 s later, and the team is published with Ann on it. She's told to go. That
+  happened in 7 of 10 tries behind `flock d/desk sleep 4`, and in 1 of 6 as 400 people checked in.
+  NOTES.md speaks only of someone who leaves after their team was published.
+- **A late `yes 1` goes to the shell,** since the check-in has ended. There it runs the `yes`
+  command, which fills the screen with 1s until Ctrl-C, and scrolls away the news.
+- **Typing `no` while a file is damaged** prints only the damage, and exits with 1. The volunteer
+  isn't told that they're checked out.
+- **A failed sync** also prints `A file failed to close as it was dropped, so its last writes may be
+  lost. To handle that, call Disk.close.` on the volunteer's terminal.
+
+### What else I tried
+- Every Unicode character but NUL in a skill, and each punctuation mark in a volunteer's and a
+  village's name. Nothing that was accepted made a file that couldn't be read back.
+- Odd drill paths, including one that isn't UTF-8, stray and backup files in each of the four
+  folders, closed or unreadable input, a terminal that's closed, and the longest hold.
+- 4,000 `skills` lines, each split at a random byte, while the card was being touched. Each got its
+  own reply, in order, and no open files built up.
+- Real failures of fsync, flock, the publishing rename, touching and listing, injected by strace.
+- Crowds of 200 to 1,000 `--yes` check-ins at once, with one second to answer. All got teams.
+- Up to 1,000 scripted cards and 600 villages, with holds that were meant to slow the search. A turn
+  with nothing to do took under 0.1 s, and one that made 328 calls took 3 s.
+
+I didn't try changing the clock, separate accounts, a really full disk or a power cut either.
