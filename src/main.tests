@@ -751,6 +751,54 @@ test "a volunteer corrects their skills, and the calls that follow are shown bef
   })
 }
 
+test "a comma separates skills and roles, but not the parts of a name" with scenarios {
+  with_drill(() => {
+    succeed("need Kalapara medic, boat,boat --urgency 3")
+    succeed("need 'Ferry, East' 'First Aid ,' ,")
+    for mistake in ["need Clinic ,", "check-in Cy , ', ,'"] {
+      result = run_command("drill {mistake}")
+      expect result.exit_code == 2 and result.stdout == ""
+    }
+
+    expect run_command("drill check-in Bob 'radio, first aid,' cook", input: "yes 1\n")
+      == CommandResult {
+        stdout: """
+          bob is checked in at place 1, and waiting for a team.
+          Call 1: ferry, east needs you as first aid.
+          Type "yes 1" within 120s to accept, or "no" to check out.
+          Go to ferry, east as first aid. Your team: bob (first aid).
+
+          """,
+      }
+
+    typed = "skills \"first aid, Medic\" medic radio\nskills \",\"\nno\n"
+    expect run_command("drill check-in Ann cook", input: typed) == CommandResult {
+      exit_code: 3,
+      stdout: """
+        ann is checked in at place 2, and waiting for a team.
+        Your skills are now first aid, medic, radio. You still have place 2.
+        Type "skills" and all of your skills, as in: skills medic "first aid"
+        You're checked out.
+
+        """,
+    }
+
+    expect run_command("drill status").stdout == """
+      Teams:
+        ferry, east: bob (first aid)
+      Calls: none
+      Villages waiting:
+        kalapara, urgency 3: medic, boat, boat; short of medic, boat, boat
+      Volunteers waiting: none
+
+      """
+
+    _ = arrive("'Lee, Di' medic, boat")
+    expect listed("Volunteers") == "3. lee, di: medic, boat"
+    expect listed("Villages").ends_with("short of boat, boat")
+  })
+}
+
 test "a corrected check-in keeps its place and its name, and hears of a call as quickly"
     with scenarios {
   with_drill(() => {
