@@ -5,7 +5,8 @@ import server/scenarios {
   CommandResult, HostProcess, check_all_or_nothing, check_concurrent, main_host, move_clock,
   power_loss, read_file, remove_file, run_command, set_disk_fault, start_command, wait, write_file,
 }
-import ./records { Request }
+import ./choosing { Skill }
+import ./records { Card, Request }
 
 fn with_drill(scene: fn()) {
   scenarios.run(main, autostart: false, () => {
@@ -796,6 +797,38 @@ test "a comma separates skills and roles, but not the parts of a name" with scen
     _ = arrive("'Lee, Di' medic, boat")
     expect listed("Volunteers") == "3. lee, di: medic, boat"
     expect listed("Villages").ends_with("short of boat, boat")
+  })
+}
+
+// What may come between two skills, in a list that's inside double quotes.
+table Gap     | text: Str {
+  new_word    | `" "`
+  comma       | ","
+  spaced      | " , "
+  doubled     | ", ,,"
+  odd_spaces  | "\u{a0},\u{3000}\u{200b},"
+  ends_word   | `," "`
+  starts_word | `" ",`
+  own_word    | `" , "`
+}
+
+test "skills and roles come out as they were meant, however and wherever they're separated" (
+  first: Skill,
+  rest: [(Gap, Skill); 3],
+) with scenarios {
+  with_drill(() => {
+    meant = ([first] + rest.map(((_, skill)) => skill)).map(skill => "head {skill.name}")
+    typed =
+      `"` + meant[0] + rest.map(((gap, skill)) => "{gap.text}head {skill.name}").join("") + `"`
+    succeed("need teknaf {typed} cook")
+    _ = arrive("ann {typed}")
+    say(arrive("bob radio"), "skills {typed}")
+    for name in ["ann", "bob"] {
+      saved = read_file("drill/cards/{name}.json") else panic("they're checked in")
+      expect json.try_decode<Card>(saved)?.skills.join("/") == Set.of(meant).keys().join("/")
+    }
+
+    expect saved_request("teknaf")?.roles.join("/") == "{meant.join("/")}/cook"
   })
 }
 
