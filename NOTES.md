@@ -1,9 +1,7 @@
 # Notes
 
 ## Open questions about the spec
-- Should someone who has accepted a call be able to drop the skill that they were called for? The
-  ticket says that a correction takes no yes back, but rule 3 forbids that team. For now the
-  correction is made and the call falls through, with everyone in their places.
+None.
 
 ## Rules that must always hold
 1. Nobody is on two teams.
@@ -22,6 +20,7 @@
 10. Correcting skills checks nobody out, and costs nobody their place.
 11. From the reply to a correction on, the status and every new call go by the new skills alone.
 12. Nobody's skills change except by what they type themselves.
+13. Commas separate skills wherever they're typed.
 
 ## Other rules
 - A name is the person. Names of volunteers, villages and skills are compared, and shown, in lower
@@ -59,14 +58,16 @@
   process that's stopped or hung does miss its call.
 - The time to answer is at least a second.
 - A correction leaves an open call as it is, with its roles and its yeses, unless it drops the skill
-  that its volunteer was called for. Their own time to answer starts afresh, even if the correction
-  can't be saved. Nobody else's does.
+  that its volunteer was called for, which ends the call even after their yes. Their own time to
+  answer starts afresh, even if the correction can't be saved. Nobody else's does.
 - A yes that's typed before a correction is dealt with first. A correction that comes after the
   volunteer's team was published, or after they missed a call, changes nothing, and they're told
   only that news.
-- In a `skills` line, any kind of space separates skills, and so does a comma. Quotes work as in a
-  shell, so `first" "aid` is one skill, and `""` is refused. A typed skill can't contain a double
-  quote.
+- In a `skills` line, any kind of space separates skills. Quotes work as in a shell, so
+  `first" "aid` is one skill. A typed skill can't contain a double quote.
+- An empty or blank word with no comma in it, such as `""`, is refused as a skill or a role.
+- A request that was saved with a comma in a role keeps that role, which nobody can now offer. The
+  village has to cancel and ask again.
 - A correction that can't be saved is reported on standard error, and isn't tried again.
 - A name that's checked in already, or on a team, can't check in. The refusal names the team and the
   role, which is how someone whose terminal died finds out.

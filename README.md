@@ -34,12 +34,15 @@ Ann shifts to the boat to make room for him, and types her answer:
 | `check-in NAME SKILL…` | Waits for a team. `skills …` corrects the skills. `no`, Ctrl-D or Ctrl-C checks out. With `--yes` it reads no input. |
 | `status` | Lists the teams, the open calls, and the villages and volunteers who are waiting, with what each village is short of. |
 
+A comma always separates skills or roles, even inside quotes, so `medic, boat` is two. The names of
+volunteers and villages may have commas.
+
 The exit code is 1 for a refusal or a failure, and 2 for a mistake on the command line. A check-in
 exits with 0 on a team, and otherwise with 3, or by the signal that stopped it.
 
 ## Correcting skills
 A volunteer who's checked in can type `skills` and all of their skills, which replace the old ones.
-Spaces or commas separate them, and a skill that has either goes in double quotes:
+Spaces or commas separate them, and a skill that has a space goes in double quotes:
 
     skills medic, boat "first aid"
     Your skills are now medic, boat, first aid. You still have place 4.

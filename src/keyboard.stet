@@ -14,7 +14,7 @@ fn parse(line: [u8]) -> Answer {
   (words, is_unclosed) = split_quoted(text)
   if words.first() is some(first) and first.equals_no_case_ascii("skills") {
     if is_unclosed or line.utf8() is none { return :bad_skills }
-    skills = words[1..].map(word => names.parse(word)) catch _ { return :bad_skills }
+    skills = names.parse_list(words[1..]) catch _ { return :bad_skills }
     return :correct(Skills.of(Set.of(skills).keys()) else return :bad_skills)
   }
 
@@ -26,11 +26,12 @@ fn parse(line: [u8]) -> Answer {
   }
 }
 
-// Splits at the spaces and commas that are outside double quotes, and says if one was left open.
+// Splits at the spaces that are outside double quotes, and says if one was left open. A comma can
+// end the first word too. Later ones are left for the list of skills.
 fn split_quoted(line: Str) -> (List<Text>, Bool) {
   var words = List<Text>(), is_in_word = false, is_quoted = false
   for char in line.chars {
-    if not is_quoted and (char.is_space() or char == ',') {
+    if not is_quoted and (char.is_space() or (char == ',' and words.size <= 1)) {
       is_in_word = false
       continue
     }
@@ -50,15 +51,17 @@ expect parse(`SKILLS Radio,"First  Aid", radio cook`) == :correct(["radio", "fir
 expect parse("skills,,no\tyes\u{a0}1\u{3000}রহিমা, ") == :correct(["no", "yes", "1", "রহিমা"])
 
 expect parse(`skills "cut, lift" first" "aid o'neil`)
-  == :correct(["cut, lift", "first aid", "o'neil"])
+  == :correct(["cut", "lift", "first aid", "o'neil"])
 
+expect parse(`skills cut,"",lift`) == :correct(["cut", "lift"])
 expect parse("skills {each("", ",", `""`, `a " "`, `a "b`, "a .b", "a \u{200b}")}") == :bad_skills
 expect parse(concat(["skills a", [0xff]])) == :bad_skills
 
 test "quoted skills come out as they would from the command line" (typed: List<Text>) {
   skills = typed.map(skill => skill.replace(`"`, ""))
-  answer = parse("skills" + skills.map(skill => ", \"{skill}\"").join(""))
-  cleaned = skills.map(skill => names.parse(skill)) catch _ { [] }
+  comma = each(",", "")
+  answer = parse("skills{comma}" + skills.map(skill => " \"{skill}\"{comma}").join(""))
+  cleaned = names.parse_list(skills.map(skill => skill + comma)) catch _ { [] }
   if answer is :correct(found) {
     expect found.all(skill => cleaned.has(skill) and found.count(other => other == skill) == 1)
     expect cleaned.all(skill => found.has(skill))

@@ -7,8 +7,8 @@ import io
 import sockets
 import ./board
 import ./desk
-import ./names { Name }
-import ./records
+import ./names
+import ./records { Skills }
 import ./status
 import ./villages
 import ./volunteer
@@ -134,18 +134,24 @@ Need is cli.Cli {
   hold as "--hold TIME"
 }
 
-fn parse_all(words: Words) -> List<Name> { words.map(word => names.parse(word)) }
+data NoSkills {}
+
+NoSkills is Shown {
+  fn text(self) -> LogLine { "give at least one skill or role, and not just commas" }
+}
+
+fn parse_skills(words: Words) -> Skills { Skills.of(names.parse_list(words)) else fail NoSkills {} }
 
 fn run(top: Path, command: Command) -> u8 {
   match command {
     :open => desk.create(top)
     :need(village, roles, Need { urgency, answer_within, hold }) =>
-      villages.ask(top, names.parse(village), parse_all(roles), urgency, answer_within, hold)
+      villages.ask(top, names.parse(village), parse_skills(roles), urgency, answer_within, hold)
     :cancel(village) => villages.cancel(top, names.parse(village))
     :hold(village, time) => villages.set_hold(top, names.parse(village), time)
     :release(village) => villages.set_hold(top, names.parse(village), none)
     :check_in(name, skills, options) =>
-      return volunteer.serve(top, names.parse(name), parse_all(skills), options.yes)
+      return volunteer.serve(top, names.parse(name), parse_skills(skills), options.yes)
     :status => io.write_stdout(status.report(desk.inspect(top), Clock.now()))
   }
 
@@ -154,7 +160,7 @@ fn run(top: Path, command: Command) -> u8 {
 
 fn run_and_report(muster: Muster) -> u8 {
   run(muster.drill.path(), muster.command) catch e {
-    io.report(if e is names.BadName(_) { 2 } else { 1 }, "muster: {e}")
+    io.report(if e is names.BadName(_) | NoSkills(_) { 2 } else { 1 }, "muster: {e}")
   }
 }
 

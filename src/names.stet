@@ -23,10 +23,25 @@ pub BadName is Shown {
 
 // Case, spacing and invisible characters are dropped, so that one person can't join two teams as
 // "Ann" and as "ann".
-pub fn parse(typed: Str) -> Name {
+fn tidy(typed: Str) -> Text {
   visible = unicode.split_where(typed, unicode.is_default_ignorable).join("")
-  Name.of(unicode.words(unicode.name_key(visible)).join(" ")) else fail BadName { typed }
+  unicode.words(unicode.name_key(visible)).join(" ")
 }
+
+pub fn parse(typed: Str) -> Name { Name.of(tidy(typed)) else fail BadName { typed } }
+
+// Reads skills or roles, wherever they're typed. A word may hold several, with commas between them.
+pub fn parse_list(words: [Text]) -> List<Name> {
+  words.flat_map(word => {
+    word.split(',')
+      .filter(piece => not (word.has(',') and tidy(piece).is_empty()))
+      .map(piece => parse(piece))
+  })
+}
+
+expect parse_list(["Boat, first aid,", ",", "boat"]) == ["boat", "first aid", "boat"]
+expect parse_list(["boat", each("", " ", "a,.b")]) fails BadName { .. }
+expect parse_list(["medic,".repeat(100)]).size == 100
 
 expect parse("  Rahima   BEGUM ") == "rahima begum"
 expect parse("রহিমা") == "রহিমা"
