@@ -13,6 +13,7 @@ import file_details
 import io
 import json { Json }
 import system
+import tasks
 import ./board { Board, is_settled, may_call }
 import ./names { Name }
 import ./records { Card, Counters, Request, Roster }
@@ -82,6 +83,26 @@ pub fn take_turn(top: Path, wait: Duration = forever) -> Desk {
   Desk { top, lock }
 }
 
+pub fn try_turn(top: Path) -> Desk? {
+  take_turn(top, 0s) catch io.Error { reason: :busy, .. } { return none }
+}
+
+// Paces the tries of a process that has other things to do while it waits for a turn.
+pub type Queue { top: Path, joined: MonotonicTime, crowd: Size? = none }
+
+pub fn Queue.join(top: Path) -> Queue { Queue { top, joined: Clock.monotonic() } }
+
+// Everyone who's checked in may be queueing at once, and each try takes CPU from whoever has the
+// turn. So pauses grow with the wait, as far as the crowd calls for. A small drill's stay short, to
+// catch the gaps between readers, and all are well within the shortest time to answer.
+pub fn Queue.pause(edit self) {
+  crowd = @crowd else io.list_names(drawer_path(@top, :cards)).size
+  @crowd = crowd
+
+  longest = min(min((Clock.monotonic() - @joined) / 8, crowd * 500us), 300ms)
+  _ = tasks.sleep(1ms + longest * Random.below(100) / 100)
+}
+
 // Reads the board between turns. It needs no permission to write.
 pub fn inspect(top: Path, wait: Duration = forever) -> Board {
   claim before Desk.load(_) {
@@ -119,8 +140,11 @@ pub fn Desk.load(self) -> Board {
     path = @path(:cards, name)
     file = io.open(path)
     if is_locked(file) {
-      board.cards[name] = decode<Card>(path, file.read_all())
-      board.touched[name] = file.stat().modified.moment()
+      // A big drill spends most of its time here, and `read_all` would take twice the system calls.
+      found = file.stat()
+      saved = file.read_exact(0, found.size) else fail file.error(:changed)
+      board.cards[name] = decode<Card>(path, saved)
+      board.touched[name] = found.modified.moment()
     } else {
       board.abandoned.push(name)
     }

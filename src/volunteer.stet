@@ -1,5 +1,4 @@
 // One check-in: a process that holds its card and waits, until it's on a team or checked out.
-import io
 import system
 import tasks
 import ./bell { Bell }
@@ -270,15 +269,16 @@ fn Volunteer.turn_if_due(edit self) -> Desk? {
 
   stamp = desk.read_stamp(@top)
   if replace(edit @stamp, stamp) != stamp { return none }
-  desk.take_turn(@top, 0s) catch io.Error { reason: :busy, .. } { return none }
+  desk.try_turn(@top)
 }
 
 // There may be a call to show or a yes to save, so the volunteer's time mustn't run out meanwhile.
-// A tick is well within the shortest time that a village can give.
 fn Volunteer.queue_for_turn(self) -> Desk {
+  var queue = desk.Queue.join(@top)
   loop {
     @card.touch()
-    return desk.take_turn(@top, tick) catch io.Error { reason: :busy, .. } { continue }
+    if desk.try_turn(@top) is some(turn) { return turn }
+    queue.pause()
   }
 }
 
