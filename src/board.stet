@@ -100,11 +100,13 @@ pub spec fn may_withdraw(board: Board, village: Name) -> Bool {
   board.calls.get(village) is some(roster) and not is_sound(board, village, roster)
 }
 
-// Whoever checks in has no card and no team, and gets a place behind all that were given out.
+// Whoever checks in has no card and no team, and gets a place behind the last that was recorded,
+// and behind everyone who's there.
 pub spec fn may_check_in(board: Board, name: Name, card: Card) -> Bool {
   not board.cards.has(name)
     and not is_on_any(board.teams, name)
     and card.place > board.counters.place
+    and every _, other in board.cards { card.place > other.place }
 }
 
 // A corrected card has the place of the one that it replaces, whose volunteer has no team yet.
@@ -296,10 +298,13 @@ pub spec fn is_acceptance(board: Board, village: Name, roster: Roster, name: Nam
     }
 }
 
-// Saving this request changes at most the hold of one that's there already.
+// Saving this request changes at most the hold of one that's there already. A new one counts as
+// having asked after all the others.
 pub spec fn may_save(board: Board, village: Name, request: Request) -> Bool {
   if board.requests.get(village) is some(was) {
     request == Request { ..was, holds_until: request.holds_until }
+  } else {
+    every _, other in board.requests { request.number > other.number }
   }
 }
 

@@ -1,0 +1,73 @@
+// What a volunteer types counts as of when they typed it, however long their process takes to get
+// to it. These tests go only by what the terminal showed, and what the status says.
+import io
+import server/scenarios { HostProcess, main_host, remove_file, run_command, start_command, wait }
+import ./main as program
+
+fn succeed(command: Str) { expect run_command("drill {command}").exit_code == 0 }
+
+fn status() -> Text { run_command("drill status").stdout }
+
+fn arrive(arguments: Str, has_terminal: Bool = false) -> HostProcess {
+  process = start_command("drill check-in {arguments}", has_terminal: has_terminal)
+  wait(1s)
+  process
+}
+
+fn with_busy_desk(scene: fn()) {
+  main_host().run_function(() => {
+    lock = io.open_to_write("drill/desk", create: false)
+    lock.lock()
+    scene()
+    lock.unlock()
+  })
+}
+
+type Absence = attentive | stopped | queueing
+type CallNumber = Int where 1 <= it <= 2
+
+// A village cancels, and the next one asks. Ann may type a yes just then, and another later.
+data Round { loses_counters: Bool, absence: Absence, early: CallNumber?, later: CallNumber? }
+
+// Returns whether the yes is for this village's call, and that's on the screen.
+fn type_yes(process: HostProcess, typed: CallNumber?, village: Str) -> Bool {
+  number = typed else return false
+  is_shown = process.stdout().contains("Call {number}: {village} needs you")
+  process.type_text("yes {number}\n")
+  is_shown
+}
+
+test "a yes counts for the call that had been shown when it was typed, and for no other" (
+  rounds: [Round; 3],
+  has_terminal: Bool,
+) with scenarios {
+  set_time_limit(120s)
+  scenarios.run(program.main, autostart: false, () => {
+    succeed("open")
+    ann = arrive("ann medic", has_terminal)
+    _ = arrive("bob boat")
+    for at, round in rounds {
+      village = "village{at}"
+      if round.absence != :attentive { ann.signal(:stop) }
+      if at > 0 { succeed("cancel village{at - 1}") }
+      if round.loses_counters { remove_file("drill/counters.json") }
+      succeed("need {village} medic boat")
+
+      var has_agreed = false
+      with_busy_desk(() => {
+        if round.absence == :queueing { ann.signal(:cont) }
+        wait(50ms)
+        has_agreed = type_yes(ann, round.early, village)
+      })
+
+      ann.signal(:cont)
+      wait(1s)
+      expect ann.stdout().count(": {village} needs you") == 1
+      if type_yes(ann, round.later, village) { has_agreed = true }
+
+      wait(1s)
+      answer = if has_agreed { "accepted" } else { "asked" }
+      expect status().contains("for {village}: ann (medic, {answer}), bob (boat, asked)")
+    }
+  })
+}
