@@ -1,7 +1,10 @@
 # Notes
 
 ## Open questions about the spec
-None.
+- May a script answer a call before it's shown? Rule 14 says no, but the tickets' own cases pipe in
+  `yes 1` ahead of the call. For now such a yes counts as typed when the process gets to it, if it
+  comes from a pipe or a file, and either before the check-in's first turn is over or in one piece
+  with a `skills` line. At a terminal there's no exception.
 
 ## Rules that must always hold
 1. Nobody is on two teams.
@@ -21,6 +24,7 @@ None.
 11. From the reply to a correction on, the status and every new call go by the new skills alone.
 12. Nobody's skills change except by what they type themselves.
 13. Commas separate skills wherever they're typed.
+14. A yes counts only for the call that the volunteer had been shown when they typed it.
 
 ## Other rules
 - A name is the person. Names of volunteers, villages and skills are compared, and shown, in lower

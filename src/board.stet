@@ -414,6 +414,34 @@ pub fn Board.next_step(self, now: Moment) -> Step? {
   none
 }
 
+// The counters' file may have been removed, or replaced by an older copy, so this raises them to
+// the numbers that are in use. A call that's over leaves no trace, and its number may come up
+// again.
+pub fn Board.recount(self) -> Counters {
+  claim every _, card in @cards { card.place <= result.place }
+  claim every _, request in @requests { request.number <= result.request }
+
+  var counters = @counters
+  for roster in @calls.values() + @teams.values() {
+    counters.call = max(counters.call, roster.call)
+    for seat in roster.seats { counters.place = max(counters.place, seat.place) }
+  }
+
+  for _, card in @cards {
+    invariant every name, seen in @cards { _rest.has(name) or seen.place <= counters.place }
+
+    counters.place = max(counters.place, card.place)
+  }
+
+  for _, request in @requests {
+    invariant every name, seen in @requests { _rest.has(name) or seen.number <= counters.request }
+
+    counters.request = max(counters.request, request.number)
+  }
+
+  counters
+}
+
 fn members(rosters: Map<Name, Roster>) -> Set<Name> {
   claim every name: Name { result.has(name) == is_on_any(rosters, name) }
 

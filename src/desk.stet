@@ -150,6 +150,7 @@ pub fn Desk.load(self) -> Board {
     }
   }
 
+  board.counters = board.recount()
   board
 }
 

@@ -70,31 +70,76 @@ test "quoted skills come out as they would from the command line" (typed: List<T
   }
 }
 
-// One that isn't used leaves standard input alone, so the check-in can run in the background.
-pub type Keyboard { is_used: Bool, lines: streams.LineReader }
+// As much as Linux keeps in a pipe, and more than it does for a terminal. Reading further ahead
+// would only fill the memory, if the input is endless.
+const most_lines_ahead = 65536
 
-pub fn Keyboard.new(is_used: Bool) -> Keyboard {
-  Keyboard { is_used, lines: streams.LineReader.new(system.no_limit) }
+pub type Keyboard {
+  is_used: Bool,
+  is_piped: Bool,
+  lines: streams.LineReader,
+  unheard: Deque<Answer> = Deque(),
+  call: Size? = none,  // the one on the screen
+  has_waited: Bool = false,
+  has_ended: Bool = false,
 }
 
-// Waits for input, and returns the answers in it. It loses nothing if it's canceled. Once the input
-// has ended the volunteer can't answer any call, so that counts as leaving.
-pub fn Keyboard.read(edit self) -> List<Answer> {
-  if not @is_used {
-    _ = tasks.sleep(forever)
-    return []
-  }
+// One that isn't used leaves standard input alone, so the check-in can run in the background.
+pub fn Keyboard.new(is_used: Bool) -> Keyboard {
+  is_piped = not Terminal.is_terminal(:input)
+  Keyboard { is_used, is_piped, lines: streams.LineReader.new(system.no_limit) }
+}
 
+pub fn Keyboard.next(edit self) -> Answer? { @unheard.pop_front() }
+
+// Returns when there may be an answer, and loses nothing if it's canceled. Once the input has ended
+// the volunteer can't answer any call, so that counts as leaving.
+pub fn Keyboard.wait(edit self) {
+  @has_waited = true
+  if not @unheard.is_empty() { return }
+
+  if not @is_used { _ = tasks.sleep(forever) } else if not @has_ended { _ = @read() }
+  if @has_ended { @unheard.push_back(:leave) }
+}
+
+// Reads what has been typed so far. What's piped in from the start is left for the first wait,
+// since it may answer the call that the check-in itself brings.
+pub fn Keyboard.catch_up(edit self) {
+  if not @is_used or (@is_piped and not @has_waited) { return }
+  while not @has_ended and @unheard.size < most_lines_ahead {
+    if not tasks.race(() => @read(), () => tasks.sleep(5ms)).0 { return }
+  }
+}
+
+// The screen now shows another call, or none. The next may have the same number as the last, so
+// this drops any yes to that one that's still to be heard.
+pub fn Keyboard.change_call(edit self, call: Size?) {
+  last = replace(edit @call, call) else return
+  for at in 0..@unheard.size {
+    if @unheard[at] == :accept(last) { @unheard.set(at, :unclear) }
+  }
+}
+
+// Returns false if nothing came.
+fn Keyboard.read(edit self) -> Bool {
   var typed = match Stdin.read(4096) {
     :ok(bytes) => bytes
-    :timed_out | :canceled => return []
-    :closed | :failed(_) | :malformed => return [:leave]
+    :timed_out | :canceled => return false
+    :closed | :failed(_) | :malformed => {
+      @has_ended = true
+      return false
+    }
   }
 
-  var answers = List<Answer>()
+  // A yes is for the call on the screen. But a script may send one along with a correction, for the
+  // call that that brings.
+  var may_be_early = false
   while (@lines.next_from_buffer(edit typed, false) catch _ { panic("lines have no limit") }) {
-    answers.push(parse(@lines.line()))
+    answer = parse(@lines.line())
+    if answer is :correct(_) { may_be_early = @is_piped }
+    is_void = answer is :accept(call) and call != @call and not may_be_early
+    @unheard.push_back(if is_void { :unclear } else { answer })
   }
 
-  answers
+  true
 }

@@ -5,7 +5,8 @@ import ./names { Name }
 
 pub type Skills = List<Name> where it.size > 0, "needs at least one skill"
 
-// One check-in. No two check-ins ever get the same place, so it also tells them apart.
+// One check-in. Its place is on no other card, and on no earlier call or team, so it also tells
+// check-ins apart.
 pub data Card { place: Size, skills: Skills }
 
 // A village's need for a team. A role is a skill, and is listed once for each person.

@@ -6,7 +6,7 @@ import ./board { Board, Posting, is_acceptance, may_call, may_correct, posting_i
 import ./desk { Desk, HeldCard }
 import ./keyboard { Answer, Keyboard }
 import ./names { Name }
-import ./records { Card, Skills }
+import ./records { Card, Roster, Skills }
 import ./status
 
 // How often a waiting process looks at its card, and at whether anyone is minding the drill.
@@ -23,6 +23,13 @@ pub Refusal is Shown {
   }
 }
 
+// A number alone doesn't tell calls apart, since it may come up again if the counters are lost.
+data Call { number: Size, village: Name, made_at: Moment }
+
+fn Call.new(village: Name, roster: Roster) -> Call {
+  Call { number: roster.call, village, made_at: roster.called_at }
+}
+
 type Standing =
   | waiting
   | called(posting: Posting, answer_within: Duration)
@@ -36,8 +43,9 @@ type Volunteer {
   place: Size,
   card: HeldCard,
   bell: Bell,
+  keyboard: Keyboard,
   accepts_any: Bool,
-  accepted_call: Size? = none,    // the last one that the volunteer said yes to
+  accepted_call: Call? = none,    // the last one that the volunteer said yes to
   standing: Standing = :waiting,  // as the volunteer was last told
   has_business: Bool = true,      // a turn is needed, whether or not the card has been rung
   rings: Int? = none,             // at the end of the last turn
@@ -46,12 +54,16 @@ type Volunteer {
   trouble: Text? = none,          // what was last reported, while turns are failing
 }
 
-spec fn has_said_yes(call: Size) -> Bool {
-  any Keyboard.read(_) returned answers { answers.has(:accept(call)) }
+// A yes with this call's number was heard, when this very call was the last to have been shown.
+spec fn has_said_yes(call: Call) -> Bool {
+  (any Keyboard.next(_) returned answer { answer == :accept(call.number) })
+    and any Volunteer.accept(_, number) returned accepted {
+      number == call.number and accepted == call
+    }
 }
 
 spec fn has_typed(skills: Skills) -> Bool {
-  any Keyboard.read(_) returned answers { answers.has(:correct(skills)) }
+  any Keyboard.next(_) returned answer { answer == :correct(skills) }
 }
 
 // Returns the exit code: 0 on a team, and 3 if checked out without one. If it's canceled, as by
@@ -62,7 +74,7 @@ pub fn serve(top: Path, name: Name, skills: Skills, accepts_any: Bool) -> u8 {
     last Desk.load returned seen
       and ((last Clock.now returned now and may_call(seen, village, roster, now))
         or (is_acceptance(seen, village, roster, name)
-          and (accepts_any or has_said_yes(roster.call))))
+          and (accepts_any or has_said_yes(Call(village, roster)))))
   }
 
   // A process corrects only its own volunteer's card, to skills that they typed, and keeps its
@@ -80,7 +92,6 @@ pub fn serve(top: Path, name: Name, skills: Skills, accepts_any: Bool) -> u8 {
   }
 
   var volunteer = check_in(top, name, skills, accepts_any)
-  var keyboard = Keyboard.new(is_used: not accepts_any)
   Console.print("{name} is checked in at place {volunteer.place}, and waiting for a team.")
   loop {
     invariant volunteer.name == name and volunteer.accepts_any == accepts_any
@@ -89,12 +100,8 @@ pub fn serve(top: Path, name: Name, skills: Skills, accepts_any: Bool) -> u8 {
     volunteer.attend()
     if volunteer.standing.exit_code() is some(code) { return code }
 
-    var answers = tasks.limit_waits(
-      tick,
-      () => tasks.race(() => keyboard.read(), () => volunteer.bell.wait()),
-    ).0
-    if tasks.is_canceled() { answers = [:leave] }
-    for answer in answers {
+    volunteer.wait()
+    while volunteer.next_answer() is some(answer) {
       invariant volunteer.name == name and volunteer.accepts_any == accepts_any
       invariant if volunteer.accepted_call is some(call) { has_said_yes(call) }
 
@@ -127,24 +134,24 @@ fn check_in(top: Path, name: Name, skills: Skills, accepts_any: Bool) -> Volunte
   place = board.counters.place + 1
   card = turn.add_card(name, Card { place, skills: Set.of(skills).keys() })
   bell = Bell.on(card.path)
-  Volunteer { top, name, place, card, bell, accepts_any, next_look: Clock.monotonic() }
+  keyboard = Keyboard.new(is_used: not accepts_any)
+  Volunteer { top, name, place, card, bell, keyboard, accepts_any, next_look: Clock.monotonic() }
+}
+
+fn Volunteer.wait(edit self) {
+  _ = tasks.limit_waits(tick, () => tasks.race(() => @keyboard.wait(), () => @bell.wait()))
+}
+
+fn Volunteer.next_answer(edit self) -> Answer? {
+  if tasks.is_canceled() { :leave } else { @keyboard.next() }
 }
 
 fn Volunteer.hear(edit self, answer: Answer) {
   claim before Volunteer.leave(_) { answer == :leave }
 
   match answer {
-    :accept(call) if call == @standing.call() => {
-      @accepted_call = call
-      @has_business = true
-    }
-    :accept(_) | :unclear => Console.print(
-      if @standing.call() is some(call) {
-        "Type \"yes {call}\" to accept, or \"no\" to check out."
-      } else {
-        "There's no call to answer yet. Type \"no\" to check out."
-      }
-    )
+    :accept(number) => if @accept(number) is none { @remind() }
+    :unclear => @remind()
     :leave => @tell(as_cleanup(() => @leave()))
     :correct(skills) => {
       // A yes that was typed first may complete the team, so it mustn't be overtaken.
@@ -154,6 +161,28 @@ fn Volunteer.hear(edit self, answer: Answer) {
     :bad_skills =>
       Console.print(`Type "skills" and all of your skills, as in: skills medic "first aid"`)
   }
+}
+
+// Returns the call that the yes counts for. The next turn saves it.
+fn Volunteer.accept(edit self, number: Size) -> Call? {
+  claim if result is some(call) { call == old @standing.call() and call.number == number }
+
+  call = try @standing.call()
+  if call.number != number { return none }
+
+  @accepted_call = call
+  @has_business = true
+  call
+}
+
+fn Volunteer.remind(self) {
+  Console.print(
+    if @standing.call() is some(call) {
+      "Type \"yes {call.number}\" to accept, or \"no\" to check out."
+    } else {
+      "There's no call to answer yet. Type \"no\" to check out."
+    }
+  )
 }
 
 fn Volunteer.correct(edit self, skills: Skills) {
@@ -285,7 +314,7 @@ fn Volunteer.queue_for_turn(self) -> Desk {
 fn Volunteer.use_turn(edit self, take turn: Desk) -> Standing {
   // A process accepts only for its own volunteer, and only a call that they agreed to.
   claim before records.Roster.accepted_by(roster, name) {
-    name == old @name and (old @accepts_any or old @accepted_call == roster.call)
+    name == old @name and (old @accepts_any or (old @accepted_call)?.number == roster.call)
   }
 
   var standing = @standing_on(turn.settle())
@@ -309,7 +338,7 @@ fn Volunteer.use_turn(edit self, take turn: Desk) -> Standing {
 }
 
 fn Volunteer.agrees_to(self, posting: Posting) -> Bool {
-  @accepts_any or @accepted_call == posting.roster.call
+  @accepts_any or @accepted_call == Call(posting.village, posting.roster)
 }
 
 fn Volunteer.assignment_on(self, board: Board) -> Posting? {
@@ -325,14 +354,19 @@ fn Volunteer.standing_on(self, board: Board) -> Standing {
   :called(posting, board.request_of(posting.village).answer_within_ms)
 }
 
-fn Standing.call(self) -> Size? {
+fn Standing.call(self) -> Call? {
   match self {
-    :called(posting, _) | :assigned(posting) => posting.roster.call
+    :called(posting, _) | :assigned(posting) => Call(posting.village, posting.roster)
     :waiting | :missed_call | :left => none
   }
 }
 
 fn Volunteer.tell(edit self, take standing: Standing) {
+  if standing.call() != @standing.call() {
+    @keyboard.catch_up()
+    @keyboard.change_call(standing.call()?.number)
+  }
+
   for line in news(@standing, standing, @place) { Console.print(line) }
   @standing = standing
 }
@@ -341,7 +375,7 @@ fn news(before: Standing, now: Standing, place: Size) -> List<Text> {
   var lines = List<Text>()
   is_same_call = before.call() == now.call()
   if not is_same_call and before.call() is some(call) and now is not :missed_call | :left {
-    lines.push("Call {call} fell through. You still have place {place}.")
+    lines.push("Call {call.number} fell through. You still have place {place}.")
   }
 
   match now {
