@@ -650,6 +650,62 @@ test "someone who leaves just after their team is published is told where to go"
   })
 }
 
+// Ann has accepted, and acts while the desk is busy. Bob accepts later, but gets the next turn.
+fn overtake(ann: HostProcess, bob: HostProcess, act: fn()) {
+  main_host().run_function(() => {
+    turn = desk.take_turn("drill")
+    act()
+    wait(2s)
+    say(bob, "yes 1")
+    ann.signal(:stop)
+    wait(100ms)
+    _ = take turn
+  })
+
+  wait(500ms)
+  ann.signal(:cont)
+  wait(2s)
+}
+
+test "someone who leaves while the desk is busy isn't sent by a later yes" with scenarios {
+  with_call((ann, bob) => {
+    overtake(ann, bob, () => match each("no", "Ctrl-D", "Ctrl-C") {
+      "no" => ann.type_text("no\n")
+      "Ctrl-D" => ann.close_input()
+      else => ann.signal(:int)
+    })
+
+    expect last_line(ann) == "You're checked out."
+    expect bob.stdout().contains("Call 1 fell through. You still have place 3.")
+    expect listed("Calls") == "2 for kalapara: zoe (medic, asked), bob (boat, asked)"
+  })
+}
+
+test "a correction that's overtaken by the team gets a reply" with scenarios {
+  with_call((ann, bob) => {
+    overtake(ann, bob, () => ann.type_text("skills cook\n"))
+    expect ann.stdout().lines().last_items(2) == [
+      "It's too late to change your skills.",
+      "Go to kalapara as medic. Your team: ann (medic), bob (boat).",
+    ]
+  })
+}
+
+test "Ctrl-C at a desk that stays busy says plainly that the volunteer has left" with scenarios {
+  with_call((ann, _) => {
+    main_host().run_function(() => {
+      _turn = desk.take_turn("drill")
+      if each(true, false) { say(ann, "no") }
+      ann.signal(:int)
+      expect ann.wait_for_exit(4s) is none and ann.wait_for_exit(2s) == 130
+    })
+
+    expect ann.stderr() == ""
+    expect last_line(ann)
+      == "You have left. The drill is busy, so run status to see whether you were already on a team."
+  })
+}
+
 test "a call reaches its members without waiting for their next tick" with scenarios {
   with_drill(() => {
     ann = arrive("ann medic")
