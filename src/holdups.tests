@@ -134,3 +134,71 @@ test "a correction takes nothing from the time to answer, whether or not it's sa
       != ann.stderr().contains("couldn't be saved")
   })
 }
+
+type Exit = says_no | ends_input | interrupts | hangs_up
+type Tenths = Int where 0 <= it <= 9
+
+// What the process still has to save when its volunteer leaves.
+type Backlog = nothing | yes | correction | correction_and_yes
+
+test "nobody is sent who left a second before the last yes, whatever their process was waiting for" (
+  holdup: Holdup,
+  backlog: Backlog,
+  exit: Exit,
+  leaves_after: Tenths,
+  clears_after: Tenths,
+) with scenarios {
+  set_time_limit(120s)
+  scenarios.run(program.main, autostart: false, () => {
+    expect run_command("drill open").exit_code == 0
+    bob = start_command("drill check-in bob boat")
+    wait(1s)
+    ann = start_command("drill check-in ann medic")
+    expect run_command("drill need teknaf medic boat").exit_code == 0
+    wait(1s)
+    if backlog is :nothing | :correction { ann.type_text("yes 1\n") }
+
+    wait(1s)
+    during(holdup, () => {
+      if backlog is :correction | :correction_and_yes { ann.type_text("skills medic radio\n") }
+      wait(step)
+      if backlog is :yes | :correction_and_yes { ann.type_text("yes 1\n") }
+      wait(leaves_after * step)
+      match exit {
+        :says_no => ann.type_text("no\n")
+        :ends_input => ann.close_input()
+        :interrupts => ann.signal(:int)
+        :hangs_up => ann.signal(:hup)
+      }
+
+      wait(1s)
+      bob.type_text("yes 1\n")
+      wait(clears_after * step)
+    })
+
+    wait(5s)
+    expect ann.exit_code() is not none and not ann.stdout().contains("Go to")
+    expect bob.stdout().contains("Call 1 fell through. You still have place 1.")
+    shown = run_command("drill status").stdout
+    expect shown.starts_with("Teams: none\nCalls: none") and shown.ends_with(":\n  1. bob: boat\n")
+  })
+}
+
+test "the last yes still counts if the input ends while it's waiting to be saved" with scenarios {
+  scenarios.run(program.main, autostart: false, () => {
+    expect run_command("drill open").exit_code == 0
+    ann = start_command("drill check-in ann medic")
+    bob = start_command("drill check-in bob boat")
+    expect run_command("drill need teknaf medic boat").exit_code == 0
+    wait(1s)
+    ann.type_text("yes 1\n")
+    wait(1s)
+    during(each(:long_turn, :long_status, :slow_disk), () => {
+      bob.type_text("yes 1\n")
+      bob.close_input()
+      wait(3s)
+    })
+
+    expect bob.wait_for_exit(5s) == 0 and ann.wait_for_exit(5s) == 0
+  })
+}
