@@ -25,6 +25,7 @@
 12. Nobody's skills change except by what they type themselves.
 13. Commas separate skills wherever they're typed.
 14. A yes counts only for the call that the volunteer had been shown when they typed it.
+15. However busy the drill is, nobody joins a team after leaving a second or more before its last yes.
 
 ## Other rules
 - A name is the person. Names of volunteers, villages and skills are compared, and shown, in lower

@@ -127,6 +127,13 @@ pub fn read_stamp(top: Path) -> List<u8> {
   }
 }
 
+// A call's file is always replaced whole, so it too can be read without a turn.
+pub fn read_call(top: Path, village: Name) -> Roster? {
+  path = file_path(top, :calls, village)
+  saved = io.read(path) catch io.Error { reason: :missing, .. } { return none }
+  decode<Roster>(path, saved)
+}
+
 pub fn Desk.load(self) -> Board {
   var board = Board {
     requests: @read_drawer<Request>(:requests),
@@ -380,8 +387,10 @@ fn Desk.read_counters(self) -> Counters {
   decode<Counters>(path, saved)
 }
 
-fn Desk.path(self, drawer: Drawer, name: Name) -> Path {
-  "{drawer_path(@top, drawer)}/{name}{suffix}"
+fn Desk.path(self, drawer: Drawer, name: Name) -> Path { file_path(@top, drawer, name) }
+
+fn file_path(top: Path, drawer: Drawer, name: Name) -> Path {
+  "{drawer_path(top, drawer)}/{name}{suffix}"
 }
 
 fn drawer_path(top: Path, drawer: Drawer) -> Path { "{top}/{drawer.name}" }

@@ -79,8 +79,8 @@ pub type Keyboard {
   is_piped: Bool,
   lines: streams.LineReader,
   unheard: Deque<Answer> = Deque(),
-  call: Size? = none,  // the one on the screen
-  has_waited: Bool = false,
+  call: Size? = none,                // the one on the screen
+  last_look: MonotonicTime? = none,  // none until the first wait
   has_ended: Bool = false,
 }
 
@@ -95,20 +95,36 @@ pub fn Keyboard.next(edit self) -> Answer? { @unheard.pop_front() }
 // Returns when there may be an answer, and loses nothing if it's canceled. Once the input has ended
 // the volunteer can't answer any call, so that counts as leaving.
 pub fn Keyboard.wait(edit self) {
-  @has_waited = true
   if not @unheard.is_empty() { return }
 
   if not @is_used { _ = tasks.sleep(forever) } else if not @has_ended { _ = @read() }
   if @has_ended { @unheard.push_back(:leave) }
+  @last_look = Clock.monotonic()
 }
 
 // Reads what has been typed so far. What's piped in from the start is left for the first wait,
 // since it may answer the call that the check-in itself brings.
 pub fn Keyboard.catch_up(edit self) {
-  if not @is_used or (@is_piped and not @has_waited) { return }
+  if not @is_used or (@is_piped and @last_look is none) { return }
   while not @has_ended and @unheard.size < most_lines_ahead {
     if not tasks.race(() => @read(), () => tasks.sleep(5ms)).0 { return }
   }
+}
+
+// For a process that's busy: whether the volunteer has left, behind any lines that are still to be
+// heard. It looks only now and then, so that those are heard in order if the delay is short.
+pub fn Keyboard.finds_leaving(edit self) -> Bool {
+  now = Clock.monotonic()
+  if now - (@last_look else return false) < 200ms { return false }
+
+  @last_look = now
+  @catch_up()
+  @has_ended or @unheard.has(:leave)
+}
+
+pub fn Keyboard.finds_correction(edit self) -> Bool {
+  @catch_up()
+  @unheard.any(answer => answer is :correct(_))
 }
 
 // The screen now shows another call, or none. The next may have the same number as the last, so

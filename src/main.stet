@@ -86,7 +86,11 @@ claim before desk.Desk.add_card(_, name, card) {
 claim never uses io.create_new except [desk.Desk.add_card, desk.Desk.replace_card]
 claim never uses io.File.add except [desk.Desk.add_card, desk.Desk.replace_card, desk.Desk.ring]
 claim never uses io.File.write_at except [desk.Desk.stamp]
-claim never uses io.File.unlock except [volunteer.Volunteer.leave]
+
+claim never uses io.File.unlock except [
+  volunteer.Volunteer.leave,
+  volunteer.Volunteer.notice_leaving,
+]
 
 // A card is replaced only to correct it, and those two functions' own claims say with what.
 claim never uses io.rename except [desk.Desk.replace_card]

@@ -1000,6 +1000,7 @@ test "a yes isn't overtaken by a correction that's typed just after it" with sce
   with_call((_, bob) => {
     say(bob, "yes 1\nskills cook")
     expect bob.exit_code() == 0 and not bob.stdout().contains("Your skills")
+    expect bob.stdout().contains("It's too late to change your skills.\nGo to")
     expect listed("Teams") == "kalapara: ann (medic), bob (boat)"
   })
 }

@@ -1,4 +1,5 @@
 // One check-in: a process that holds its card and waits, until it's on a team or checked out.
+import io
 import system
 import tasks
 import ./bell { Bell }
@@ -36,6 +37,7 @@ type Standing =
   | assigned(Posting)
   | missed_call
   | left
+  | left_unsure  // of whether a team was published first
 
 type Volunteer {
   top: Path,
@@ -48,6 +50,8 @@ type Volunteer {
   accepted_call: Call? = none,    // the last one that the volunteer said yes to
   standing: Standing = :waiting,  // as the volunteer was last told
   has_business: Bool = true,      // a turn is needed, whether or not the card has been rung
+  has_left: Bool = false,         // the card has been given up
+  is_correcting: Bool = false,    // a `skills` line was heard, and has had no reply
   rings: Int? = none,             // at the end of the last turn
   next_look: MonotonicTime,       // at the desk's stamp
   stamp: List<u8> = [],           // at the last look
@@ -114,7 +118,7 @@ pub fn serve(top: Path, name: Name, skills: Skills, accepts_any: Bool) -> u8 {
 fn Standing.exit_code(self) -> u8? {
   match self {
     :assigned(_) => 0
-    :missed_call | :left => 3
+    :missed_call | :left | :left_unsure => 3
     :waiting | :called(_, _) => none
   }
 }
@@ -143,7 +147,7 @@ fn Volunteer.wait(edit self) {
 }
 
 fn Volunteer.next_answer(edit self) -> Answer? {
-  if tasks.is_canceled() { :leave } else { @keyboard.next() }
+  if @has_left or tasks.is_canceled() { :leave } else { @keyboard.next() }
 }
 
 fn Volunteer.hear(edit self, answer: Answer) {
@@ -152,8 +156,10 @@ fn Volunteer.hear(edit self, answer: Answer) {
   match answer {
     :accept(number) => if @accept(number) is none { @remind() }
     :unclear => @remind()
-    :leave => @tell(as_cleanup(() => @leave()))
+    :leave => @leave()
     :correct(skills) => {
+      @is_correcting = true
+
       // A yes that was typed first may complete the team, so it mustn't be overtaken.
       if @has_business { @attend() }
       if @standing.exit_code() is none { @correct(skills) }
@@ -186,8 +192,12 @@ fn Volunteer.remind(self) {
 }
 
 fn Volunteer.correct(edit self, skills: Skills) {
-  is_saved = @save_skills(skills) catch e {
+  is_saved = {
+    turn = @queue_for_turn() else return
+    @during(turn, (edit volunteer, held) => volunteer.save_skills(held, skills))
+  } catch e {
     if not tasks.is_canceled() {
+      @is_correcting = false
       Log.line(
         "muster: your new skills couldn't be saved, so you're still checked in with the old ones: {e}"
       )
@@ -197,6 +207,7 @@ fn Volunteer.correct(edit self, skills: Skills) {
   }
 
   if is_saved {
+    @is_correcting = false
     Console.print("Your skills are now {skills.join(", ")}. You still have place {@place}.")
   }
 
@@ -206,7 +217,7 @@ fn Volunteer.correct(edit self, skills: Skills) {
 }
 
 // Returns false if it's too late, because the volunteer is on a team or has missed a call.
-fn Volunteer.save_skills(edit self, skills: Skills) -> Bool {
+fn Volunteer.save_skills(edit self, turn: Desk, skills: Skills) -> Bool {
   // So the reply is right about which skills stand.
   claim (succeeds and result) == Desk.replace_card returned _
   claim before Desk.replace_card(_, owner, card) {
@@ -218,7 +229,6 @@ fn Volunteer.save_skills(edit self, skills: Skills) -> Bool {
 
   // No call can be shown or answered during this turn. So the card is touched before anyone looks
   // for late members, whether that's this process or the next to get the desk.
-  turn = @queue_for_turn()
   {
     if not @is_in_line(turn.load()) { return false }
     @card = turn.replace_card(@name, Card { place: @place, skills })
@@ -243,23 +253,67 @@ fn Volunteer.is_in_line(self, board: Board) -> Bool {
     and posting_in(board.teams, @name) is none
 }
 
+// The card goes first, since a turn may be long in coming, and another's yes could get in ahead.
+fn Volunteer.leave(edit self) {
+  claim before desk.take_turn(_, _) { io.File.unlock returned _ }
+
+  @give_up_card()
+  @tell(@wait_for_last_turn())
+}
+
+fn Volunteer.give_up_card(edit self) {
+  @has_left = true
+  as_cleanup(() => @card.release())
+}
+
+// After a signal, it waits for only five seconds more.
+fn Volunteer.wait_for_last_turn(self) -> Standing {
+  while not tasks.is_canceled() {
+    return @last_turn() catch e {
+      if tasks.is_canceled() { break } else { fail e }
+    }
+  }
+
+  tasks.uncanceled(5s, () => @last_turn()) catch io.Error { reason: :busy | :canceled, .. } {
+    :left_unsure
+  }
+}
+
 // It's too late to leave once the team is published, and then the volunteer has to be told so.
-fn Volunteer.leave(self) -> Standing {
+fn Volunteer.last_turn(self) -> Standing {
   turn = desk.take_turn(@top)
   if @assignment_on(turn.load()) is some(posting) {
     turn.secure(:teams)
     return :assigned(posting)
   }
 
-  @card.release()
   turn.finish()
   :left
+}
+
+// Someone may leave while their process is busy. This is called all through each wait, and before
+// the desk is handed on, so that their card is gone before a later yes can be saved.
+fn Volunteer.notice_leaving(edit self) {
+  if tasks.is_canceled() or (@keyboard.finds_leaving() and @awaits_others()) {
+    @give_up_card() catch _ {}  // `leave` comes next, and tries again.
+  }
+}
+
+// Whether another member's yes may be still to come. If not, this volunteer's own would be the
+// last, and what they typed can be taken in order.
+fn Volunteer.awaits_others(self) -> Bool {
+  call = @standing.call() else return false
+  found = desk.read_call(@top, call.village) catch _ { return true }
+  found is some(roster) and roster.seats.any(seat => seat.name != @name and not seat.has_accepted)
 }
 
 // Takes a turn if there's a reason to, and tells the volunteer what has changed. A full disk or a
 // damaged file doesn't end the check-in, which tries again later.
 fn Volunteer.attend(edit self) {
-  standing = @use_turn(@turn_if_due() else return) catch e {
+  standing = {
+    turn = @turn_if_due() else return
+    @during(turn, (edit volunteer, held) => volunteer.use_turn(held))
+  } catch e {
     if e is desk.Trouble(:no_drill(_)) { fail e }
     if not tasks.is_canceled() { @wait_out("{e}") }
     return
@@ -278,6 +332,7 @@ fn Volunteer.wait_out(edit self, trouble: Str) {
   // A turn that fails may have rung this card, so without a pause it would be retried at once.
   _ = tasks.sleep(tick)
   if @has_business { @card.touch() }
+  @notice_leaving()
 
   // The team may have been published before the trouble began. If even reading fails, the next try
   // will report it.
@@ -302,16 +357,35 @@ fn Volunteer.turn_if_due(edit self) -> Desk? {
 }
 
 // There may be a call to show or a yes to save, so the volunteer's time mustn't run out meanwhile.
-fn Volunteer.queue_for_turn(self) -> Desk {
+// Returns none if they leave.
+fn Volunteer.queue_for_turn(edit self) -> Desk? {
   var queue = desk.Queue.join(@top)
   loop {
+    @notice_leaving()
+    if @has_left { return none }
+
     @card.touch()
     if desk.try_turn(@top) is some(turn) { return turn }
     queue.pause()
   }
 }
 
-fn Volunteer.use_turn(edit self, take turn: Desk) -> Standing {
+// Holds the desk for just as long as the work takes, whether or not that fails.
+inline fn Volunteer.during<R: Owned, E>(
+  edit self,
+  take turn: Desk,
+  work: fn(edit Volunteer, Desk) -> R fails E,
+) -> R {
+  done = work(edit self, turn) catch e {
+    @notice_leaving()
+    fail e
+  }
+
+  @notice_leaving()
+  done
+}
+
+fn Volunteer.use_turn(edit self, turn: Desk) -> Standing {
   // A process accepts only for its own volunteer, and only a call that they agreed to.
   claim before records.Roster.accepted_by(roster, name) {
     name == old @name and (old @accepts_any or (old @accepted_call)?.number == roster.call)
@@ -357,7 +431,7 @@ fn Volunteer.standing_on(self, board: Board) -> Standing {
 fn Standing.call(self) -> Call? {
   match self {
     :called(posting, _) | :assigned(posting) => Call(posting.village, posting.roster)
-    :waiting | :missed_call | :left => none
+    :waiting | :missed_call | :left | :left_unsure => none
   }
 }
 
@@ -367,6 +441,10 @@ fn Volunteer.tell(edit self, take standing: Standing) {
     @keyboard.change_call(standing.call()?.number)
   }
 
+  if standing is :assigned(_) and (@is_correcting or @keyboard.finds_correction()) {
+    Console.print("It's too late to change your skills.")
+  }
+
   for line in news(@standing, standing, @place) { Console.print(line) }
   @standing = standing
 }
@@ -374,7 +452,9 @@ fn Volunteer.tell(edit self, take standing: Standing) {
 fn news(before: Standing, now: Standing, place: Size) -> List<Text> {
   var lines = List<Text>()
   is_same_call = before.call() == now.call()
-  if not is_same_call and before.call() is some(call) and now is not :missed_call | :left {
+  if not is_same_call
+      and before.call() is some(call)
+      and now is not :missed_call | :left | :left_unsure {
     lines.push("Call {call.number} fell through. You still have place {place}.")
   }
 
@@ -398,6 +478,9 @@ fn news(before: Standing, now: Standing, place: Size) -> List<Text> {
       lines.push("Go to {village} as {seat.role}. Your team: {status.lineup(roster)}.")
     :missed_call => lines.push("You didn't accept a call in time, so you're checked out.")
     :left => lines.push("You're checked out.")
+    :left_unsure => lines.push(
+      "You have left. The drill is busy, so run status to see whether you were already on a team."
+    )
   }
 
   lines

@@ -10,7 +10,7 @@ test "a correction that's slow to make a call doesn't leave its volunteer late f
     set_disk_fault(:slow(1s))
     main_host().run_function(() => {
       var ann = check_in("drill", "ann", ["medik"], accepts_any: false)
-      expect ann.save_skills(["medic"])
+      expect ann.save_skills(desk.take_turn("drill"), ["medic"])
       expect desk.take_turn("drill").settle().calls.has("teknaf")
     })
   })
