@@ -1,0 +1,63 @@
+#!/bin/sh
+# Ann pauses a real terminal with Ctrl-S. Each case has a drill of its own, and all run at once.
+set -eu
+
+ctrl_s='\023'
+ctrl_q='\021'
+
+# Starts a check-in at a terminal, whose keys are the pipe NAME.in and whose screen is NAME.out.
+check_in() {
+  mkfifo "$1.in"
+  : > "$1.out"
+  SHELL=/bin/sh script -qfc "exec '$PROGRAM' drill check-in $*" /dev/null <> "$1.in" >> "$1.out" &
+  started="$started $!"
+  await "$1" 'is checked in'
+}
+
+press() { printf "$2" 1<> "$1.in"; }
+
+await() {
+  for _ in $(seq 300); do
+    if grep -qF -- "$2" "$1.out"; then return; fi
+    sleep 0.05
+  done
+  echo "$case: $1 never showed '$2': $(cat "$1.out")"
+  exit 1
+}
+
+call_while_paused() {
+  press ann "$ctrl_s"
+  sleep 1
+  "$PROGRAM" drill need teknaf "$@"
+}
+
+gets_the_whole_time() {
+  call_while_paused medic boat --answer-within 5s
+  await bob 'Type "yes 1"'
+  press bob 'yes 1\n'
+  sleep 3.5
+  press ann "$ctrl_q"
+  await ann 'within 5s'
+  sleep 3.5
+  press ann 'yes 1\n'
+  await ann 'Go to teknaf'
+}
+
+running=""
+for case in gets_the_whole_time; do
+  (
+    started=""
+    trap 'kill -KILL $started 2> /dev/null || true' EXIT
+    mkdir "$case"
+    cd "$case"
+    "$PROGRAM" drill open
+    check_in ann medic
+    check_in bob boat
+    "$case"
+  ) &
+  running="$running $!"
+done
+
+code=0
+for job in $running; do wait "$job" || code=1; done
+exit "$code"
