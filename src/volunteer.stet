@@ -95,6 +95,9 @@ pub fn serve(top: Path, name: Name, skills: Skills, accepts_any: Bool) -> u8 {
     if standing is :assigned(_) { desk.is_secure(:teams) }
   }
 
+  // A print would stop the whole process for as long as its terminal was paused.
+  claim never uses Console
+
   var volunteer = check_in(top, name, skills, accepts_any)
   Console.print("{name} is checked in at place {volunteer.place}, and waiting for a team.")
   loop {

@@ -43,8 +43,58 @@ gets_the_whole_time() {
   await ann 'Go to teknaf'
 }
 
+gets_no_more_time() {
+  call_while_paused medic --answer-within 3s
+  sleep 1
+  press ann "$ctrl_q"
+  await ann "You didn't accept a call in time"
+}
+
+# Nobody else is there to notice.
+misses_the_call_alone() {
+  press bob 'no\n'
+  await bob "You're checked out"
+  call_while_paused medic --answer-within 1s
+  sleep 5
+  "$PROGRAM" drill status > status.out
+  await status 'Calls: none'
+  press ann "${ctrl_q}yes 1\n"
+  await ann "You didn't accept a call in time"
+}
+
+cannot_accept_unseen() {
+  call_while_paused medic
+  sleep 1
+  press ann "yes 1\n"
+  sleep 0.1
+  press ann "$ctrl_q"
+  await ann 'Type "yes 1" to accept'
+  press ann 'yes 1\n'
+  await ann 'Go to teknaf'
+}
+
+# The reply to her yes is held back, and so is a report of trouble.
+can_still_leave() {
+  "$PROGRAM" drill need teknaf medic boat
+  await ann 'Type "yes 1"'
+  await bob 'Type "yes 1"'
+  press ann "${ctrl_s}yes 1\n"
+  sleep 1
+  echo '{' > drill/requests/amtali.json
+  press ann 'skills medic radio\n'
+  sleep 1
+  rm drill/requests/amtali.json
+  press ann 'no\n'
+  sleep 2
+  press bob 'yes 1\n'
+  await bob 'Call 1 fell through'
+  press ann "$ctrl_q"
+  await ann "You're checked out"
+}
+
 running=""
-for case in gets_the_whole_time; do
+for case in gets_the_whole_time gets_no_more_time misses_the_call_alone cannot_accept_unseen \
+    can_still_leave; do
   (
     started=""
     trap 'kill -KILL $started 2> /dev/null || true' EXIT
