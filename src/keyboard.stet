@@ -95,10 +95,11 @@ pub fn Keyboard.next(edit self) -> Answer? { @unheard.pop_front() }
 // Returns when there may be an answer, and loses nothing if it's canceled. Once the input has ended
 // the volunteer can't answer any call, so that counts as leaving.
 pub fn Keyboard.wait(edit self) {
-  if not @unheard.is_empty() { return }
+  if @unheard.is_empty() {
+    if not @is_used { _ = tasks.sleep(forever) } else if not @has_ended { _ = @read() }
+    if @has_ended { @unheard.push_back(:leave) }
+  }
 
-  if not @is_used { _ = tasks.sleep(forever) } else if not @has_ended { _ = @read() }
-  if @has_ended { @unheard.push_back(:leave) }
   @last_look = Clock.monotonic()
 }
 

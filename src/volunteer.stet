@@ -8,6 +8,7 @@ import ./desk { Desk, HeldCard }
 import ./keyboard { Answer, Keyboard }
 import ./names { Name }
 import ./records { Card, Roster, Skills }
+import ./screen { Screen }
 import ./status
 
 // How often a waiting process looks at its card, and at whether anyone is minding the drill.
@@ -46,16 +47,19 @@ type Volunteer {
   card: HeldCard,
   bell: Bell,
   keyboard: Keyboard,
+  screen: Screen = Screen(),
   accepts_any: Bool,
-  accepted_call: Call? = none,    // the last one that the volunteer said yes to
+  accepted_call: Call? = none,  // the last one that the volunteer said yes to
   standing: Standing = :waiting,  // as the volunteer was last told
-  has_business: Bool = true,      // a turn is needed, whether or not the card has been rung
-  has_left: Bool = false,         // the card has been given up
-  is_correcting: Bool = false,    // a `skills` line was heard, and has had no reply
-  rings: Int? = none,             // at the end of the last turn
-  next_look: MonotonicTime,       // at the desk's stamp
-  stamp: List<u8> = [],           // at the last look
-  trouble: Text? = none,          // what was last reported, while turns are failing
+  shown_call: Call? = none,  // the same call, unless a paused terminal is holding the news back
+  told_at: MonotonicTime,  // when the call last changed
+  has_business: Bool = true,  // a turn is needed, whether or not the card has been rung
+  has_left: Bool = false,  // the card has been given up
+  is_correcting: Bool = false,  // a `skills` line was heard, and has had no reply
+  rings: Int? = none,  // at the end of the last turn
+  next_look: MonotonicTime,  // at the desk's stamp
+  stamp: List<u8> = [],  // at the last look
+  trouble: Text? = none,  // what was last reported, while turns are failing
 }
 
 // A yes with this call's number was heard, when this very call was the last to have been shown.
@@ -91,32 +95,39 @@ pub fn serve(top: Path, name: Name, skills: Skills, accepts_any: Bool) -> u8 {
   }
 
   // Nobody is told of a team that a power cut could take back.
-  claim before Volunteer.tell(_, standing) {
+  claim before Volunteer.add_news(_, standing) {
     if standing is :assigned(_) { desk.is_secure(:teams) }
   }
 
   // A print would stop the whole process for as long as its terminal was paused.
-  claim never uses Console
+  claim never uses Console except [screen.send, Screen.close]
 
   var volunteer = check_in(top, name, skills, accepts_any)
-  Console.print("{name} is checked in at place {volunteer.place}, and waiting for a team.")
+  volunteer.say("{name} is checked in at place {volunteer.place}, and waiting for a team.")
   loop {
     invariant volunteer.name == name and volunteer.accepts_any == accepts_any
     invariant if volunteer.accepted_call is some(call) { has_said_yes(call) }
 
     volunteer.attend()
-    if volunteer.standing.exit_code() is some(code) { return code }
-
-    volunteer.wait()
-    while volunteer.next_answer() is some(answer) {
+    if not volunteer.is_done() { volunteer.wait() }
+    while not volunteer.is_done() and volunteer.next_answer() is some(answer) {
       invariant volunteer.name == name and volunteer.accepts_any == accepts_any
       invariant if volunteer.accepted_call is some(call) { has_said_yes(call) }
 
       volunteer.hear(answer)
-      if volunteer.standing.exit_code() is some(code) { return code }
+    }
+
+    if volunteer.standing.exit_code() is some(code) {
+      volunteer.into_screen().close()
+      return code
     }
   }
 }
+
+fn Volunteer.is_done(self) -> Bool { @standing.exit_code() is not none }
+
+// This drops the card, which mustn't stay locked while the last lines wait for a paused terminal.
+fn Volunteer.into_screen(take self) -> Screen { take @screen }
 
 fn Standing.exit_code(self) -> u8? {
   match self {
@@ -142,11 +153,17 @@ fn check_in(top: Path, name: Name, skills: Skills, accepts_any: Bool) -> Volunte
   card = turn.add_card(name, Card { place, skills: Set.of(skills).keys() })
   bell = Bell.on(card.path)
   keyboard = Keyboard.new(is_used: not accepts_any)
-  Volunteer { top, name, place, card, bell, keyboard, accepts_any, next_look: Clock.monotonic() }
+  now = Clock.monotonic()
+  Volunteer { top, name, place, card, bell, keyboard, accepts_any, told_at: now, next_look: now }
 }
 
 fn Volunteer.wait(edit self) {
-  _ = tasks.limit_waits(tick, () => tasks.race(() => @keyboard.wait(), () => @bell.wait()))
+  (_, _, sent) = tasks.limit_waits(
+    tick,
+    () => tasks.race(() => @keyboard.wait(), () => @bell.wait(), () => @screen.wait()),
+  )
+  @screen.advance(sent)
+  @show()
 }
 
 fn Volunteer.next_answer(edit self) -> Answer? {
@@ -167,25 +184,24 @@ fn Volunteer.hear(edit self, answer: Answer) {
       if @has_business { @attend() }
       if @standing.exit_code() is none { @correct(skills) }
     }
-    :bad_skills =>
-      Console.print(`Type "skills" and all of your skills, as in: skills medic "first aid"`)
+    :bad_skills => @say(`Type "skills" and all of your skills, as in: skills medic "first aid"`)
   }
 }
 
 // Returns the call that the yes counts for. The next turn saves it.
 fn Volunteer.accept(edit self, number: Size) -> Call? {
-  claim if result is some(call) { call == old @standing.call() and call.number == number }
+  claim if result is some(call) { call == old @shown_call and call.number == number }
 
-  call = try @standing.call()
-  if call.number != number { return none }
+  call = try @shown_call
+  if call.number != number or call != @standing.call() { return none }
 
   @accepted_call = call
   @has_business = true
   call
 }
 
-fn Volunteer.remind(self) {
-  Console.print(
+fn Volunteer.remind(edit self) {
+  @say(
     if @standing.call() is some(call) {
       "Type \"yes {call.number}\" to accept, or \"no\" to check out."
     } else {
@@ -201,7 +217,7 @@ fn Volunteer.correct(edit self, skills: Skills) {
   } catch e {
     if not tasks.is_canceled() {
       @is_correcting = false
-      Log.line(
+      @screen.warn(
         "muster: your new skills couldn't be saved, so you're still checked in with the old ones: {e}"
       )
     }
@@ -211,7 +227,7 @@ fn Volunteer.correct(edit self, skills: Skills) {
 
   if is_saved {
     @is_correcting = false
-    Console.print("Your skills are now {skills.join(", ")}. You still have place {@place}.")
+    @say("Your skills are now {skills.join(", ")}. You still have place {@place}.")
   }
 
   // Any news is shown before the next line is heard, since that may be the answer to it.
@@ -329,7 +345,7 @@ fn Volunteer.attend(edit self) {
 fn Volunteer.wait_out(edit self, trouble: Str) {
   if replace(edit @trouble, copy trouble) != trouble {
     reason = system.unquoted_line(trouble)
-    Log.line("muster: you keep your place, but teams can't be assembled just now: {reason}")
+    @screen.warn("muster: you keep your place, but teams can't be assembled just now: {reason}")
   }
 
   // A turn that fails may have rung this card, so without a pause it would be retried at once.
@@ -360,12 +376,13 @@ fn Volunteer.turn_if_due(edit self) -> Desk? {
 }
 
 // There may be a call to show or a yes to save, so the volunteer's time mustn't run out meanwhile.
-// Returns none if they leave.
+// Returns none if the check-in ends first.
 fn Volunteer.queue_for_turn(edit self) -> Desk? {
   var queue = desk.Queue.join(@top)
   loop {
     @notice_leaving()
-    if @has_left { return none }
+    @show()
+    if @has_left or @is_done() { return none }
 
     @card.touch()
     if desk.try_turn(@top) is some(turn) { return turn }
@@ -438,18 +455,46 @@ fn Standing.call(self) -> Call? {
   }
 }
 
+fn Volunteer.say(edit self, line: Str) {
+  @screen.add(line)
+  @show()
+}
+
 fn Volunteer.tell(edit self, take standing: Standing) {
-  if standing.call() != @standing.call() {
-    @keyboard.catch_up()
-    @keyboard.change_call(standing.call()?.number)
-  }
-
   if standing is :assigned(_) and (@is_correcting or @keyboard.finds_correction()) {
-    Console.print("It's too late to change your skills.")
+    @screen.add("It's too late to change your skills.")
   }
 
-  for line in news(@standing, standing, @place) { Console.print(line) }
+  @add_news(standing)
+  @show()
+}
+
+fn Volunteer.add_news(edit self, take standing: Standing) {
+  if standing.call() != @standing.call() { @told_at = Clock.monotonic() }
+  for line in news(@standing, standing, @place) { @screen.add(line) }
   @standing = standing
+}
+
+// Shows what the terminal will take. A new call can be answered, and its time begins, only once it
+// has appeared. One that's held back for that whole time is missed.
+fn Volunteer.show(edit self) {
+  if @standing.call() == @shown_call {
+    _ = @screen.flush()
+    return
+  }
+
+  if @standing is :called(posting, time)
+      and not posting.seat.has_accepted
+      and Clock.monotonic() - @told_at > time {
+    @add_news(:missed_call)
+  }
+
+  @keyboard.catch_up()
+  if not @screen.flush() { return }
+
+  @shown_call = @standing.call()
+  @keyboard.change_call(@shown_call?.number)
+  if @standing is :called(_, _) { @card.touch() }
 }
 
 fn news(before: Standing, now: Standing, place: Size) -> List<Text> {
