@@ -49,17 +49,17 @@ type Volunteer {
   keyboard: Keyboard,
   screen: Screen = Screen(),
   accepts_any: Bool,
-  accepted_call: Call? = none,  // the last one that the volunteer said yes to
+  accepted_call: Call? = none,    // the last one that the volunteer said yes to
   standing: Standing = :waiting,  // as the volunteer was last told
-  shown_call: Call? = none,  // the same call, unless a paused terminal is holding the news back
-  told_at: MonotonicTime,  // when the call last changed
-  has_business: Bool = true,  // a turn is needed, whether or not the card has been rung
-  has_left: Bool = false,  // the card has been given up
-  is_correcting: Bool = false,  // a `skills` line was heard, and has had no reply
-  rings: Int? = none,  // at the end of the last turn
-  next_look: MonotonicTime,  // at the desk's stamp
-  stamp: List<u8> = [],  // at the last look
-  trouble: Text? = none,  // what was last reported, while turns are failing
+  shown_call: Call? = none,       // its call, once the terminal has taken that news
+  told_at: MonotonicTime,         // when the call last changed
+  has_business: Bool = true,      // a turn is needed, whether or not the card has been rung
+  has_left: Bool = false,         // the card has been given up
+  is_correcting: Bool = false,    // a `skills` line was heard, and has had no reply
+  rings: Int? = none,             // at the end of the last turn
+  next_look: MonotonicTime,       // at the desk's stamp
+  stamp: List<u8> = [],           // at the last look
+  trouble: Text? = none,          // what was last reported, while turns are failing
 }
 
 // A yes with this call's number was heard, when this very call was the last to have been shown.
@@ -182,7 +182,7 @@ fn Volunteer.hear(edit self, answer: Answer) {
 
       // A yes that was typed first may complete the team, so it mustn't be overtaken.
       if @has_business { @attend() }
-      if @standing.exit_code() is none { @correct(skills) }
+      if not @is_done() { @correct(skills) }
     }
     :bad_skills => @say(`Type "skills" and all of your skills, as in: skills medic "first aid"`)
   }
@@ -287,9 +287,11 @@ fn Volunteer.give_up_card(edit self) {
 
 // After a signal, it waits for only five seconds more.
 fn Volunteer.wait_for_last_turn(self) -> Standing {
-  while not tasks.is_canceled() {
-    return @last_turn() catch e {
-      if tasks.is_canceled() { break } else { fail e }
+  if not tasks.is_canceled() {
+    {
+      return @last_turn()
+    } catch e {
+      if not tasks.is_canceled() { fail e }
     }
   }
 
@@ -442,6 +444,10 @@ fn Volunteer.assignment_on(self, board: Board) -> Posting? {
 
 // The board has to be settled, so that each of its calls has a request and only current members.
 fn Volunteer.standing_on(self, board: Board) -> Standing {
+  claim if succeeds and result is :called(posting, _) {
+    board.calls.get(posting.village) == posting.roster
+  }
+
   if @assignment_on(board) is some(posting) { return :assigned(posting) }
   if @card.rings() is none { return :missed_call }
   posting = posting_in(board.calls, @name) else return :waiting
