@@ -7,7 +7,7 @@ import ./board { Board, Posting, is_acceptance, may_call, may_correct, posting_i
 import ./desk { Desk, HeldCard }
 import ./keyboard { Answer, Keyboard }
 import ./names { Name }
-import ./records { Card, Roster, Skills }
+import ./records { Card, Roster, Seat, Skills }
 import ./screen { Screen }
 import ./status
 
@@ -414,12 +414,23 @@ fn Volunteer.use_turn(edit self, turn: Desk) -> Standing {
   }
 
   var standing = @standing_on(turn.settle())
-  while standing is :called(posting, _) and not posting.seat.has_accepted and @agrees_to(posting) {
+  while standing is :called(posting, time)
+      and not posting.seat.has_accepted
+      and @agrees_to(posting) {
     invariant if standing is :called(held, _) {
       last Desk.load returned seen and seen.calls.get(held.village) == held.roster
     }
 
-    turn.save_call(posting.village, posting.roster.accepted_by(@name))
+    roster = posting.roster.accepted_by(@name)
+    turn.save_call(posting.village, roster)
+
+    // Only the last yes makes a step due, and reading a big drill again would double the turn.
+    if roster.seats.any(seat => not seat.has_accepted) {
+      seat = Seat { ..posting.seat, has_accepted: true }
+      standing = :called(Posting { village: posting.village, roster, seat }, time)
+      break
+    }
+
     standing = @standing_on(turn.settle())
   }
 
