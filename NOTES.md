@@ -43,7 +43,7 @@
   village's call is open it holds nobody else, and its time keeps running. If the call fails, what's
   left of the hold applies before anyone is called elsewhere.
 - `hold` and `release` change only the hold, and refuse the villages that `cancel` does. When a hold
-  ends, the teams that it kept back are called within about a second.
+  ends, the teams that it kept back are called within about a second in a small drill.
 - A skill's rarity is the number of free volunteers who have it, less the roles that waiting
   villages want it for, even villages that can't be staffed. People are compared by their rarest
   skill, then by their next rarest, and someone with no further skill is sent before someone with
@@ -58,16 +58,17 @@
 - A yes has to name its call, and counts for no other. When a call fails, those who had accepted are
   asked again for the next.
 - Each member's time to answer runs from when their terminal shows the call. It doesn't run out
-  while their process is waiting to show a call or to save a yes, so a crowd, a full disk or a
+  while their process is waiting to read a call or to save a yes, so a crowd, a full disk or a
   damaged file costs nobody their place. Check-ins report such trouble once and keep trying. A
-  process that's stopped or hung does miss its call.
+  process that's stopped or hung does miss its call. Output that can't be written counts as paused.
+- `--yes` accepts even while its terminal is paused.
 - The time to answer is at least a second.
 - A correction leaves an open call as it is, with its roles and its yeses, unless it drops the skill
   that its volunteer was called for, which ends the call even after their yes. Their own time to
   answer starts afresh, even if the correction can't be saved. Nobody else's does.
 - A yes that's typed before a correction is dealt with first. A correction that comes after the
-  volunteer's team was published, or after they missed a call, changes nothing, and they're told
-  only that news.
+  volunteer missed a call changes nothing, and they're told only that news. However many a team
+  overtakes, they're told once that it's too late.
 - In a `skills` line, any kind of space separates skills. Quotes work as in a shell, so
   `first" "aid` is one skill. A typed skill can't contain a double quote.
 - An empty or blank word with no comma in it, such as `""`, is refused as a skill or a role.
@@ -78,6 +79,9 @@
   role, which is how someone whose terminal died finds out.
 - Someone who leaves after their team was published is still on it, and is told so. After a signal
   they're told only if their process gets a turn within five seconds.
+- Someone who leaves after the last yes is typed, but before the team is published, may be sent or
+  checked out, and is told which. If that yes is their own, and is only waiting for the desk, a `no`
+  or the end of the input waits behind it.
 - A place lasts as long as its process. After a power cut, requests, holds and teams are as any
   command last reported them, and everyone who was waiting checks in again.
 - A folder is a drill if it has `desk` and the folders requests/, cards/, calls/ and teams/. Any

@@ -50,7 +50,14 @@ Spaces or commas separate them, and a skill that has a space goes in double quot
 Any call that this makes possible is made at once. A correction isn't an answer, so a call that's
 open stays open, with its yeses, and the volunteer's time to answer starts afresh. But if they drop
 the skill that they were called for, the call falls through, and everyone keeps their place. If a
-correction can't be saved, they're told so and stay checked in with their old skills.
+correction can't be saved, they're told so and stay checked in with their old skills. If their team
+is published first, they're told that it's too late.
+
+## Leaving
+However busy the drill is, whoever leaves a second or more before their call's last yes is typed is
+checked out, even if they had accepted. The call falls through, and the others keep their places.
+Someone who leaves after their team is published is still on it. If the drill stays busy for five
+seconds after Ctrl-C, the check-in says that they have left, and `status` shows which it was.
 
 ## Holding people
 When volunteers trickle in, small teams can take each arrival before an urgent village has enough.
@@ -68,7 +75,9 @@ Ann waits, and `status` says why:
 Nobody in particular is held. Once Bob (medic, radio) arrives, Ann is called for the ferry. A
 village is called with any team that leaves as many roles fillable at once for the waiting, holding
 villages ahead of it, which are those that are more urgent, or as urgent and asked earlier. A hold
-lasts at least a second. When it ends, the teams that it kept back are called within about a second.
+lasts at least a second. When it ends, the teams that it kept back are called within about a second,
+in a small drill. With 1,000 people waiting for 200 teams, on four cores, the calls took 3 s, a
+`status` just afterwards took about a second, and the last team was sent after 26 to 30 s.
 
 ## Limits
 - **Changing the clock.** The time to answer and the holds go by the wall clock. Setting it forward
@@ -76,9 +85,20 @@ lasts at least a second. When it ends, the teams that it kept back are called wi
   longer, and can revive a hold that ran out, though not one that was released.
 - **Separate accounts.** The program sets no permissions. The terminals have to share one account,
   or else a group and a umask that let each write the others' files. That hasn't been tried.
-- **A terminal in trouble.** A call waits, without a limit, for a member whose process can't show it
+- **A terminal in trouble.** A call waits, without a limit, for a member whose process can't read it
   or save their yes, as with a file that its user may not write. The rest of the call waits until
   that's mended or the member leaves.
+- **A paused terminal.** After Ctrl-S, the time to answer runs from when Ctrl-Q lets the call appear.
+  A terminal that holds a call back for the whole time to answer misses it. So a pause can keep a
+  team waiting for at most twice that time.
+- **A stopped process.** One that's stopped by SIGSTOP, or is stuck writing to a reader that has
+  fallen far behind, can't notice that its volunteer has left. A yes that it had saved still stands.
+- **Losing counters.json.** If it's damaged, remove it or put back an older copy. Newcomers and new
+  requests still go behind those who are waiting. But call numbers can then repeat, as can the
+  places of people who have left. An old yes doesn't count for the new call, but one that's typed
+  after the new call has appeared does, so read which village is asking.
+- **Scripts.** A yes that's typed before its call appears doesn't count. The exception is one that
+  comes from a pipe or a file, at the very start or in one piece with a `skills` line.
 
 ## How it works
 A check-in holds an flock on its card in cards/, so the kernel checks it out however it dies.
@@ -88,9 +108,11 @@ due. A call is a file in calls/ that collects its members' acceptances. After th
 rename moves it to teams/. Nobody owns an assembly, so any process carries on from one that was
 killed. Members are woken by inotify, and a death or a missed deadline is noticed in about a second.
 A member who's kept from taking a turn keeps touching their card, which holds off their deadline.
+Leaving needs no turn, since the process only has to unlock its card.
 
 src/board.stet has the rules, src/matching.stet, src/sparing.stet and src/holds.stet choose the
-people, src/desk.stet has the files and locks, and src/volunteer.stet is the waiting process.
+people, src/desk.stet has the files and locks, and src/volunteer.stet is the waiting process, with
+src/keyboard.stet and src/screen.stet for its terminal.
 
 Turns take longer as more people wait. On four cores, 200 check-ins started at once took 3 s to get
 in line and 3 s to form 40 teams. With 1,200, each took a little over a minute. With holds, 300
@@ -112,7 +134,9 @@ src/main.stet.
 - **Calls are proper.** A new call has a different, qualified person for each role. None of them is
   on another call or a team, and none starts out as having accepted.
 - **Nobody accepts for anyone else.** The only change that a process makes to a call is to mark its
-  own volunteer as having accepted. That takes `--yes`, or a typed yes with that call's number.
+  own volunteer as having accepted. That takes `--yes`, or a typed yes with that call's number,
+  heard while that very call was the last to have been shown. So it can't count for another call
+  with the same number. That a yes which was typed earlier is never heard then is only tested.
 - **Holds are kept.** A new call takes only people whom the waiting, holding villages ahead of it
   can spare: without them, as many of those villages' roles could still be filled at once. Any team
   that meets this is allowed. With no running hold ahead of a village, every team is.
@@ -126,11 +150,14 @@ src/main.stet.
 - **A failed call frees its people.** A call is withdrawn only once it can't make a proper team. No
   such call is left, nor one with a member whose time had run out, when a process makes a new call
   or finishes its steps.
-- **Nobody takes your place away.** A check-in gets a place behind the last that was recorded, and
-  neither a failed call nor a correction changes it. A card is removed only if its lock is gone, as
-  when its process ends, or if its volunteer let the whole time to answer pass with no yes saved.
-  That time runs from the call or the card's last touch, whichever is later. That a process stays
-  running, and keeps its lock, for as long as its volunteer is waiting is only tested.
+- **Nobody takes your place away.** A check-in gets a place behind everyone who's checked in, and a
+  new request counts as later than all the others, whatever counters.json says. Neither a failed
+  call nor a correction changes a place. A card is removed only if its lock is gone, as when its
+  process ends, or if its volunteer let the whole time to answer pass with no yes saved. That time
+  runs from the call or the card's last touch, whichever is later. That a process stays running, and
+  keeps its lock, for as long as its volunteer is waiting is only tested.
+- **Leaving doesn't wait.** A process that checks its volunteer out unlocks their card before it
+  waits for a turn. How soon it notices that they've left is only tested.
 - **You correct only your own skills.** A process replaces only its own volunteer's card, before
   they have a team, and with skills that they typed. The change of skills gets nobody checked out,
   and spoils a call only if it drops the skill that they were called for. That a correction writes
@@ -143,7 +170,13 @@ src/main.stet.
 
 ## What's only tested
 - That the command line and typed answers are understood, so that the rules above get the names,
-  skills, roles, urgency, `--yes` and yeses that people gave.
+  skills, roles, urgency, `--yes` and yeses that people gave. That includes the commas between
+  skills, and that a yes goes by what was on the screen when it was typed (src/answers.tests).
+- That nobody is sent who left a second before the last yes. src/holdups.tests draws each way to
+  leave, behind each kind of hold-up. test/paused.sh tries it at a real terminal that's paused, along
+  with the time to answer there.
+- That a crowd which waits for the desk doesn't stall it (test/queue.sh, and slow/release.sh, which
+  the gate doesn't run).
 - That rare skills are spared, and that places decide between equals. Generated boards and random
   drills compare each call with a plain model, src/choosing.tests, which tries every arrangement.
 - That some process does take the steps that are due, soon after an arrival, an answer, a death, a
@@ -158,10 +191,10 @@ src/main.stet.
   and a script has 100 real check-ins correct their skills at once.
 - What the status says of holds and shortages. The plain model checks "short of" too.
 - That a card is touched when it should be, so that a busy desk, a slow or full disk or a damaged
-  file takes nothing from anyone's time to answer. src/holdups.tests draws those. A terminal that's
-  paused with Ctrl-S does lose that time, as REVIEWS.md shows.
-- That places, requests and calls are numbered in order, with no number used twice. That's what
-  keeps a yes to one call from counting for a later one.
+  file takes nothing from anyone's time to answer. src/holdups.tests draws those. A sync that's slow
+  and then fails can still use that time up, as REVIEWS.md shows.
+- That places, requests and calls are numbered in order, with no number used twice while
+  counters.json is intact.
 - That the files are named, read and written faithfully, that a card stays locked, and that the
   locks keep turns apart. A script races 200 real processes and kills some of them.
 - That a team is whole and outlasts a power cut once anyone has been told of it, and that the others
