@@ -115,7 +115,7 @@ people, src/desk.stet has the files and locks, and src/volunteer.stet is the wai
 src/keyboard.stet and src/screen.stet for its terminal.
 
 Turns take longer as more people wait. On four cores, 200 check-ins started at once took 3 s to get
-in line and 3 s to form 40 teams. With 1,200, each took a little over a minute. With holds, 300
+in line and 3 s to form 40 teams. With 1,200, those took 34 s and 49 s. With holds, 300
 check-ins at once took 3 to 7 s in all, and 11 s when 300 villages were holding. 300 corrections at
 once, which made 100 calls, took about 3 s.
 
@@ -136,7 +136,8 @@ src/main.stet.
 - **Nobody accepts for anyone else.** The only change that a process makes to a call is to mark its
   own volunteer as having accepted. That takes `--yes`, or a typed yes with that call's number,
   heard while that very call was the last to have been shown. So it can't count for another call
-  with the same number. That a yes which was typed earlier is never heard then is only tested.
+  with the same number. Keeping track of what's on the screen, and dropping a yes that was typed
+  before the call appeared, are only tested.
 - **Holds are kept.** A new call takes only people whom the waiting, holding villages ahead of it
   can spare: without them, as many of those villages' roles could still be filled at once. Any team
   that meets this is allowed. With no running hold ahead of a village, every team is.
