@@ -71,6 +71,28 @@ test "a volunteer misses a call only by staying silent for the whole time after 
   has_inotify: Bool,
 ) with scenarios {
   set_time_limit(120s)
+  check_time_to_answer(holdup, begins_before_shown, reply, to_answer, lasts, has_inotify)
+}
+
+test "a yes at the last moment counts, though it comes just as the trouble clears" with scenarios {
+  check_time_to_answer(
+    each(:full_disk, :damaged_file),
+    false,
+    :at_last_moment,
+    2,
+    1,
+    each(true, false),
+  )
+}
+
+fn check_time_to_answer(
+  holdup: Holdup,
+  begins_before_shown: Bool,
+  reply: Reply,
+  to_answer: Seconds,
+  lasts: Seconds,
+  has_inotify: Bool,
+) {
   scenarios.run(program.main, autostart: false, () => {
     if not has_inotify {
       main_host().edit_disk(disk => { disk.max_watches = 0 })
