@@ -350,10 +350,10 @@ fn Volunteer.wait_out(edit self, trouble: Str) {
     @screen.warn("muster: you keep your place, but teams can't be assembled just now: {reason}")
   }
 
-  // A turn that fails may have rung this card, so without a pause it would be retried at once.
-  _ = tasks.sleep(tick)
+  // A turn that fails may have rung this card, so without a pause it would be retried at once. An
+  // answer ends the pause, since its time may be running out.
+  tasks.limit_waits(tick, () => @keyboard.wait())
   if @has_business { @card.touch() }
-  @notice_leaving()
 
   // The team may have been published before the trouble began. If even reading fails, the next try
   // will report it.
