@@ -77,7 +77,7 @@ village is called with any team that leaves as many roles fillable at once for t
 villages ahead of it, which are those that are more urgent, or as urgent and asked earlier. A hold
 lasts at least a second. When it ends, the teams that it kept back are called within about a second,
 in a small drill. With 1,000 people waiting for 200 teams, on four cores, the calls took 3 s, a
-`status` just afterwards took about a second, and the last team was sent after 26 to 30 s.
+`status` just afterwards took about a second, and the last team was sent after 26 to 33 s.
 
 ## Limits
 - **Changing the clock.** The time to answer and the holds go by the wall clock. Setting it forward
@@ -88,9 +88,9 @@ in a small drill. With 1,000 people waiting for 200 teams, on four cores, the ca
 - **A terminal in trouble.** A call waits, without a limit, for a member whose process can't read it
   or save their yes, as with a file that its user may not write. The rest of the call waits until
   that's mended or the member leaves.
-- **A paused terminal.** After Ctrl-S, the time to answer runs from when Ctrl-Q lets the call appear.
-  A terminal that holds a call back for the whole time to answer misses it. So a pause can keep a
-  team waiting for at most twice that time.
+- **A paused terminal.** After Ctrl-S, the time to answer runs from when Ctrl-Q lets the call
+  appear. A terminal that holds a call back for the whole time to answer misses it. So a pause can
+  keep a team waiting for at most twice that time.
 - **A stopped process.** One that's stopped by SIGSTOP, or is stuck writing to a reader that has
   fallen far behind, can't notice that its volunteer has left. A yes that it had saved still stands.
 - **Losing counters.json.** If it's damaged, remove it or put back an older copy. Newcomers and new
@@ -174,8 +174,8 @@ src/main.stet.
   skills, roles, urgency, `--yes` and yeses that people gave. That includes the commas between
   skills, and that a yes goes by what was on the screen when it was typed (src/answers.tests).
 - That nobody is sent who left a second before the last yes. src/holdups.tests draws each way to
-  leave, behind each kind of hold-up. test/paused.sh tries it at a real terminal that's paused, along
-  with the time to answer there.
+  leave, behind each kind of hold-up. test/paused.sh tries it at a real terminal that's paused,
+  along with the time to answer there.
 - That a crowd which waits for the desk doesn't stall it (test/queue.sh, and slow/release.sh, which
   the gate doesn't run).
 - That rare skills are spared, and that places decide between equals. Generated boards and random
@@ -200,4 +200,4 @@ src/main.stet.
   locks keep turns apart. A script races 200 real processes and kills some of them.
 - That a team is whole and outlasts a power cut once anyone has been told of it, and that the others
   keep their places, under simulated kills, power cuts and disk errors. The gate tries every single
-  fault as the last member accepts or declines, and about 500 of 3,750 as a crowd arrives.
+  fault as the last member accepts or declines, and about 500 of 4,800 as a crowd arrives.

@@ -1,7 +1,7 @@
 #!/bin/sh
-# A hold ends while a thousand real check-ins are waiting. Their two hundred teams, and a status that
-# starts just after, have to take under a minute. Run it in an empty folder, with the built program's
-# whole path in PROGRAM.
+# A hold ends while a thousand real check-ins are waiting. Their two hundred teams, and a status
+# that starts just after, have to take under a minute. Run it in an empty folder, with the built
+# program's whole path in PROGRAM.
 set -eu
 
 started=""

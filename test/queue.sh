@@ -1,6 +1,7 @@
 #!/bin/sh
-# In a big drill, a process has to try less often as it waits for the desk, whatever it wants it for.
-# A thousand may be waiting at once, and each try takes time from the process that has the turn.
+# In a big drill, a process has to try less often as it waits for the desk, whatever it wants it
+# for. A thousand may be waiting at once, and each try takes time from the process that has the
+# turn.
 set -eu
 
 started=""
