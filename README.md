@@ -27,7 +27,7 @@ Ann shifts to the boat to make room for him, and types her answer:
 | `muster DRILL …` | What it does |
 |-|-|
 | `open` | Starts a drill in the folder DRILL, unless files that are there would be in its way. |
-| `need VILLAGE ROLE…` | Asks for a team. Repeat a skill for each person, as in `medic boat boat`. A higher `--urgency` is served first, and `--answer-within 5m` changes the two minutes that people have to accept. `--hold 30m` holds people for it. |
+| `need VILLAGE ROLE…` | Asks for a team. Repeat a skill for each person, as in `medic boat boat`. A higher `--urgency` is served first, and `--answer-within 5m` changes the two minutes that people have to accept, to a second or more. `--hold 30m` holds people for it. |
 | `cancel VILLAGE` | Takes back a request whose team isn't published yet. |
 | `hold VILLAGE TIME` | Starts or replaces the village's hold, counted from now. |
 | `release VILLAGE` | Ends its hold, if it has one. |
@@ -85,6 +85,7 @@ in a small drill. With 1,000 people waiting for 200 teams, on four cores, the ca
   longer, and can revive a hold that ran out, though not one that was released.
 - **Separate accounts.** The program sets no permissions. The terminals have to share one account,
   or else a group and a umask that let each write the others' files. That hasn't been tried.
+  Everyone who takes part is trusted with those files.
 - **A terminal in trouble.** A call waits, without a limit, for a member whose process can't read it
   or save their yes, as with a file that its user may not write. The rest of the call waits until
   that's mended or the member leaves.
