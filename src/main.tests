@@ -2,35 +2,14 @@
 import json
 import sim
 import server/scenarios {
-  CommandResult, HostProcess, check_all_or_nothing, check_concurrent, main_host, move_clock,
-  power_loss, read_file, remove_file, run_command, set_disk_fault, start_command, wait, write_file,
+  CommandResult, HostProcess, check_all_or_nothing, check_concurrent, move_clock, power_loss,
+  read_file, remove_file, run_command, set_disk_fault, start_command, wait, write_file,
 }
 import ./choosing { Skill }
 import ./records { Card, Request }
-
-fn with_drill(scene: fn()) {
-  scenarios.run(main, autostart: false, () => {
-    succeed("open")
-    scene()
-  })
-}
-
-fn succeed(command: Str) { expect run_command("drill {command}") == CommandResult {} }
-
-fn refuse(command: Str, message: Str) {
-  expect run_command("drill {command}")
-    == CommandResult { exit_code: 1, stderr: "muster: {message}\n" }
-}
-
-// The lines under one of the status's headings, joined by semicolons.
-fn listed(title: Str) -> Text {
-  shown = run_command("drill status")
-  expect shown.exit_code == 0
-  lines = shown.stdout.lines()
-  heading = lines.find_where(line => line.starts_with(title)) else panic("no such heading")
-  below = lines[heading + 1..]
-  size = below.find_where(line => not line.starts_with(" ")) else below.size
-  below[..size].map(line => line.trim()).join("; ")
+import ./tests/helpers {
+  arrive, last_line, listed, refuse, saved_request, say, succeed, with_busy_desk, with_call,
+  with_drill,
 }
 
 test "villages wait in order of urgency, and then of asking" with scenarios {
@@ -167,11 +146,6 @@ test "whatever fails, a request is made or canceled entirely or not at all" with
   })
 }
 
-fn saved_request(village: Str) -> Request? {
-  saved = try read_file("drill/requests/{village}.json")
-  json.try_decode<Request>(saved) else panic("the request is damaged")
-}
-
 // `check_all_or_nothing` can't judge these, since a hold's status changes with the clock.
 test "whatever fails, a hold is made, replaced or released whole, and lasts once it's reported"
     with scenarios {
@@ -242,15 +216,6 @@ test "a request from before there were holds doesn't hold, and can hold for any 
     expect listed("Villages") == "teknaf, urgency 9: medic; holding 6000000000m; short of medic"
   })
 }
-
-// Starts a check-in, and gives the drill time to respond.
-fn arrive(arguments: Str) -> HostProcess {
-  process = start_command("drill check-in {arguments}")
-  wait(2s)
-  process
-}
-
-fn last_line(process: HostProcess) -> Text { copy process.stdout().lines().last() else "" }
 
 test "the arrival that completes a team sends everyone out" with scenarios {
   with_drill(() => {
@@ -420,24 +385,6 @@ test "however a hold ends, the teams that it kept back are called in about a sec
     wait(50ms)
     expect people.all(person => person.stdout().contains("needs you"))
     expect listed("Calls") == "1 for clinic: ann (medic, asked); 2 for ferry: bob (boat, asked)"
-  })
-}
-
-fn say(process: HostProcess, line: Str) {
-  process.type_text("{line}\n")
-  wait(2s)
-}
-
-// Ann and Bob are called for Kalapara, with a minute to answer, and Ann accepts. Zoe checked in
-// between them, and isn't needed.
-fn with_call(scene: fn(HostProcess, HostProcess)) {
-  with_drill(() => {
-    succeed("need kalapara medic boat --answer-within 1m")
-    ann = arrive("ann medic")
-    _ = arrive("zoe medic")
-    bob = arrive("bob boat")
-    say(ann, "yes 1")
-    scene(ann, bob)
   })
 }
 
@@ -652,14 +599,12 @@ test "someone who leaves just after their team is published is told where to go"
 
 // Ann has accepted, and acts while the desk is busy. Bob accepts later, but gets the next turn.
 fn overtake(ann: HostProcess, bob: HostProcess, act: fn()) {
-  main_host().run_function(() => {
-    turn = desk.take_turn("drill")
+  with_busy_desk(() => {
     act()
     wait(2s)
     say(bob, "yes 1")
     ann.signal(:stop)
     wait(100ms)
-    _ = take turn
   })
 
   wait(500ms)
@@ -693,8 +638,7 @@ test "a correction that's overtaken by the team gets a reply" with scenarios {
 
 test "Ctrl-C at a desk that stays busy says plainly that the volunteer has left" with scenarios {
   with_call((ann, _) => {
-    main_host().run_function(() => {
-      _turn = desk.take_turn("drill")
+    with_busy_desk(() => {
       if each(true, false) { say(ann, "no") }
       ann.signal(:int)
       expect ann.wait_for_exit(4s) is none and ann.wait_for_exit(2s) == 130
@@ -756,11 +700,9 @@ test "a damaged file holds the drill up until it's removed, and nobody loses the
 test "a yes that's typed in time counts, though the desk is busy until the time has run out"
     with scenarios {
   with_call((ann, bob) => {
-    main_host().run_function(() => {
-      turn = desk.take_turn("drill")
+    with_busy_desk(() => {
       say(bob, "yes 1")
       wait(2m)
-      _ = take turn
     })
 
     expect ann.wait_for_exit(2s) == 0 and bob.wait_for_exit(2s) == 0
@@ -1026,12 +968,10 @@ test "a check-in that missed its call can't correct a new one of the same name" 
 
 // The process has read the line, but is stopped before it gets its turn.
 fn correct_late(process: HostProcess, meanwhile: fn()) {
-  main_host().run_function(() => {
-    turn = desk.take_turn("drill")
+  with_busy_desk(() => {
     say(process, "skills cook")
     process.signal(:stop)
     wait(1s)
-    _ = take turn
   })
 
   meanwhile()

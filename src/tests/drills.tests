@@ -2,9 +2,9 @@
 // of what each person really did.
 import json
 import server/scenarios { HostProcess, move_clock, read_file, run_command, start_command, wait }
-import ./choosing { Choice, Few, Skill, Waiting, spelled }
-import ./main as program
-import ./records { Roster }
+import /src/choosing { Choice, Few, Skill, Waiting, spelled }
+import /src/records { Roster }
+import ./helpers { with_drill }
 
 type Person = ann | bob | cy | di | eve
 type Village = amtali | kalapara | teknaf
@@ -284,7 +284,6 @@ fn Drill.check(edit self) {
 }
 
 fn play_all(events: [Event]) -> Drill {
-  expect run_command("drill open").exit_code == 0
   var drill = Drill {}
   for event in events {
     drill.play(event)
@@ -300,7 +299,7 @@ test "every rule holds throughout a random drill" (
   events: Events,
 ) with scenarios {
   set_time_limit(300s)
-  scenarios.run(program.main, autostart: false, () => {
+  with_drill(() => {
     // A drill that begins with nobody in it seldom gets as far as a call.
     arrivals = List.filled_by(3, at => Event.arrive(Person.all[at], first[at].0, first[at].1))
     _ = play_all(arrivals + [Event.need(:kalapara, roles, false, false)] + events)
@@ -314,7 +313,7 @@ test "every rule holds throughout a random drill that begins with a hold" (
   events: Events,
 ) with scenarios {
   set_time_limit(300s)
-  scenarios.run(program.main, autostart: false, () => {
+  with_drill(() => {
     needs: List<Event> = [:hold_out(:amtali, held), :need(:kalapara, roles, false, false)]
     arrivals = List.filled_by(3, at => Event.arrive(Person.all[at], first[at].0, first[at].1))
     _ = play_all(needs + arrivals + events)
@@ -329,7 +328,7 @@ test "every rule holds throughout a random drill that's full of corrections" (
   steps: [(Person, Few, Event); 6],
 ) with scenarios {
   set_time_limit(300s)
-  scenarios.run(program.main, autostart: false, () => {
+  with_drill(() => {
     var events = List.filled_by(5, at => Event.arrive(Person.all[at], first[at], false))
     events.push(:need(:kalapara, roles[0], false, true))
     events.push(:hold_out(:amtali, held))
@@ -340,7 +339,7 @@ test "every rule holds throughout a random drill that's full of corrections" (
 }
 
 test "a correction starts only its own volunteer's time afresh" with scenarios {
-  scenarios.run(program.main, autostart: false, () => {
+  with_drill(() => {
     drill = play_all([
       :arrive(:ann, [:medic], false),
       :arrive(:bob, [:boat], false),
@@ -355,7 +354,7 @@ test "a correction starts only its own volunteer's time afresh" with scenarios {
 }
 
 test "two calls run out at different times, and those who accepted go on to a team" with scenarios {
-  scenarios.run(program.main, autostart: false, () => {
+  with_drill(() => {
     drill = play_all([
       :arrive(:ann, [:medic], true),
       :arrive(:bob, [:boat], false),

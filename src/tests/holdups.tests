@@ -1,10 +1,9 @@
 // Whatever keeps a check-in from the desk, and for however long, its volunteer gets the whole time
 // to answer, and misses the call only by letting that run out.
-import io
 import server/scenarios {
   HostProcess, main_host, remove_file, run_command, set_disk_fault, start_command, wait, write_file,
 }
-import ./main as program
+import ./helpers { succeed, with_busy_desk, with_drill }
 
 type Holdup = long_turn | long_status | slow_disk | full_disk | damaged_file
 type Reply = in_advance | at_once | at_last_moment | silence
@@ -12,14 +11,9 @@ type Seconds = Int where 1 <= it <= 4
 
 const step = 100ms
 
-fn during(holdup: Holdup, scene: fn()) {
+fn with_holdup(holdup: Holdup, scene: fn()) {
   match holdup {
-    :long_turn | :long_status => main_host().run_function(() => {
-      lock = io.open_to_write("drill/desk", create: false)
-      lock.lock(shared: holdup == :long_status)
-      scene()
-      lock.unlock()
-    })
+    :long_turn | :long_status => with_busy_desk(is_reading: holdup == :long_status, scene)
     :slow_disk | :full_disk => {
       set_disk_fault(if holdup == :full_disk { :full } else { :slow(400ms) }, optional: true)
       scene()
@@ -31,6 +25,10 @@ fn during(holdup: Holdup, scene: fn()) {
       remove_file("drill/requests/amtali.json")
     }
   }
+}
+
+fn use_up_watches() {
+  main_host().edit_disk(disk => { disk.max_watches = 0 })
 }
 
 // A person at a terminal, who knows only what it shows.
@@ -76,12 +74,12 @@ test "a volunteer misses a call only by staying silent for the whole time after 
 
 test "a yes at the last moment counts, though it comes just as the trouble clears" with scenarios {
   check_time_to_answer(
-    each(:full_disk, :damaged_file),
-    false,
-    :at_last_moment,
-    2,
-    1,
-    each(true, false),
+    holdup: each(:full_disk, :damaged_file),
+    begins_before_shown: false,
+    reply: :at_last_moment,
+    to_answer: 2,
+    lasts: 1,
+    has_inotify: each(true, false),
   )
 }
 
@@ -93,12 +91,9 @@ fn check_time_to_answer(
   lasts: Seconds,
   has_inotify: Bool,
 ) {
-  scenarios.run(program.main, autostart: false, () => {
-    if not has_inotify {
-      main_host().edit_disk(disk => { disk.max_watches = 0 })
-    }
+  with_drill(() => {
+    if not has_inotify { use_up_watches() }
 
-    expect run_command("drill open").exit_code == 0
     flag = if reply == :in_advance { " --yes" } else { "" }
     process = start_command("drill check-in ann medic{flag}")
     var ann = Person { process, reply, time_to_answer: to_answer * 1s }
@@ -106,9 +101,9 @@ fn check_time_to_answer(
     wait(1s)
 
     if begins_before_shown { process.signal(:stop) }
-    expect run_command("drill need teknaf medic boat --answer-within {to_answer}s").exit_code == 0
+    succeed("need teknaf medic boat --answer-within {to_answer}s")
     wait(50ms)
-    during(holdup, () => {
+    with_holdup(holdup, () => {
       process.signal(:cont)
       ann.watch(lasts * 2s)
     })
@@ -130,21 +125,18 @@ test "a correction takes nothing from the time to answer, whether or not it's sa
   has_inotify: Bool,
 ) with scenarios {
   set_time_limit(120s)
-  scenarios.run(program.main, autostart: false, () => {
-    if not has_inotify {
-      main_host().edit_disk(disk => { disk.max_watches = 0 })
-    }
+  with_drill(() => {
+    if not has_inotify { use_up_watches() }
 
-    expect run_command("drill open").exit_code == 0
     ann = start_command("drill check-in ann medic")
     bob = start_command("drill check-in bob boat --yes")
     wait(1s)
-    expect run_command("drill need teknaf medic boat --answer-within {to_answer}s").exit_code == 0
+    succeed("need teknaf medic boat --answer-within {to_answer}s")
     while not ann.stdout().contains(`Type "yes 1"`) { wait(step) }
 
     // The yes is typed at the last moment, while the process may still be busy with the correction.
     wait(to_answer * 1s - step * 3)
-    during(holdup, () => {
+    with_holdup(holdup, () => {
       ann.type_text("skills medic radio\n")
       wait(step)
       ann.type_text("yes 1\n")
@@ -171,17 +163,16 @@ test "nobody is sent who left a second before the last yes, whatever their proce
   clears_after: Tenths,
 ) with scenarios {
   set_time_limit(120s)
-  scenarios.run(program.main, autostart: false, () => {
-    expect run_command("drill open").exit_code == 0
+  with_drill(() => {
     bob = start_command("drill check-in bob boat")
     wait(1s)
     ann = start_command("drill check-in ann medic")
-    expect run_command("drill need teknaf medic boat").exit_code == 0
+    succeed("need teknaf medic boat")
     wait(1s)
     if backlog is :nothing | :correction { ann.type_text("yes 1\n") }
 
     wait(1s)
-    during(holdup, () => {
+    with_holdup(holdup, () => {
       if backlog is :correction | :correction_and_yes { ann.type_text("skills medic radio\n") }
       wait(step)
       if backlog is :yes | :correction_and_yes { ann.type_text("yes 1\n") }
@@ -207,15 +198,14 @@ test "nobody is sent who left a second before the last yes, whatever their proce
 }
 
 test "the last yes still counts if the input ends while it's waiting to be saved" with scenarios {
-  scenarios.run(program.main, autostart: false, () => {
-    expect run_command("drill open").exit_code == 0
+  with_drill(() => {
     ann = start_command("drill check-in ann medic")
     bob = start_command("drill check-in bob boat")
-    expect run_command("drill need teknaf medic boat").exit_code == 0
+    succeed("need teknaf medic boat")
     wait(1s)
     ann.type_text("yes 1\n")
     wait(1s)
-    during(each(:long_turn, :long_status, :slow_disk), () => {
+    with_holdup(each(:long_turn, :long_status, :slow_disk), () => {
       bob.type_text("yes 1\n")
       bob.close_input()
       wait(3s)

@@ -1,27 +1,9 @@
 // What a volunteer types counts as of when they typed it, however long their process takes to get
 // to it. These tests go only by what the terminal showed, and what the status says.
-import io
-import server/scenarios { HostProcess, main_host, remove_file, run_command, start_command, wait }
-import ./main as program
-
-fn succeed(command: Str) { expect run_command("drill {command}").exit_code == 0 }
+import server/scenarios { HostProcess, remove_file, run_command, wait }
+import ./helpers { arrive, succeed, with_busy_desk, with_drill }
 
 fn status() -> Text { run_command("drill status").stdout }
-
-fn arrive(arguments: Str, has_terminal: Bool = false) -> HostProcess {
-  process = start_command("drill check-in {arguments}", has_terminal: has_terminal)
-  wait(1s)
-  process
-}
-
-fn with_busy_desk(scene: fn()) {
-  main_host().run_function(() => {
-    lock = io.open_to_write("drill/desk", create: false)
-    lock.lock()
-    scene()
-    lock.unlock()
-  })
-}
 
 type Absence = attentive | stopped | queueing
 type CallNumber = Int where 1 <= it <= 2
@@ -42,8 +24,7 @@ test "a yes counts for the call that had been shown when it was typed, and for n
   has_terminal: Bool,
 ) with scenarios {
   set_time_limit(120s)
-  scenarios.run(program.main, autostart: false, () => {
-    succeed("open")
+  with_drill(() => {
     ann = arrive("ann medic", has_terminal)
     _ = arrive("bob boat")
     for at, round in rounds {
