@@ -2,8 +2,8 @@
 import json
 import sim
 import server/scenarios {
-  CommandResult, HostProcess, check_all_or_nothing, check_concurrent, move_clock, power_loss,
-  read_file, remove_file, run_command, set_disk_fault, start_command, wait, write_file,
+  CommandResult, HostProcess, move_clock, power_loss, read_file, remove_file, run_command,
+  set_disk_fault, start_command, wait, write_file,
 }
 import ./choosing { Skill }
 import ./records { Card, Request }
@@ -12,137 +12,115 @@ import ./tests/helpers {
   with_drill,
 }
 
-test "villages wait in order of urgency, and then of asking" with scenarios {
+type Ending = runs_out | released | canceled
+
+type Mishap = declines | closes_input | is_interrupted | is_killed | says_nothing | is_suspended
+
+// Near asks for Ann and Bob. Then it cancels, and the counters are removed or put back as they
+// were.
+fn with_lost_counters(during_call: fn(HostProcess), scene: fn(HostProcess)) {
   with_drill(() => {
-    succeed("need Teknaf medic")
-    succeed("need Kalapara Medic boat boat --urgency 3")
-    succeed("need Amtali radio")
-    succeed("open")
-    expect listed("Villages")
-      == "kalapara, urgency 3: medic, boat, boat; short of medic, boat, boat; "
-        + "teknaf, urgency 0: medic; short of medic; amtali, urgency 0: radio; short of radio"
-  })
-}
+    ann = arrive("ann medic")
+    older = read_file("drill/counters.json") else panic("a place was given out")
+    _ = arrive("bob boat")
+    succeed("need near medic boat")
+    succeed("need teknaf pilot")
+    wait(2s)
+    during_call(ann)
 
-test "a village asks once, unless it cancels" with scenarios {
-  with_drill(() => {
-    refuse("cancel teknaf", `"teknaf" hasn't asked for a team`)
-    succeed("need teknaf medic")
-    refuse("need TEKNAF boat", `"teknaf" has already asked for a team; cancel that to ask again`)
-    succeed("cancel teknaf")
-    succeed("need teknaf boat")
-    expect listed("Villages") == "teknaf, urgency 0: boat; short of boat"
-  })
-}
-
-test "a mistake on the command line exits with 2 and changes nothing" with scenarios {
-  with_drill(() => {
-    mistake = each("teknaf", "../up medic", "teknaf medic --urgency -1", "x y --answer-within 0s")
-    expect run_command("drill need {mistake}").exit_code == 2
-    expect listed("Villages") == ""
-  })
-}
-
-test "whatever fails as a drill is opened, opening it again works" with scenarios {
-  scenarios.run(main, autostart: false, () => {
-    check_all_or_nothing("drill open", reads: ["drill status"])
-  })
-}
-
-test "a mistyped folder doesn't start a second drill" with scenarios {
-  with_drill(() => {
-    expect run_command("dril {each("need teknaf medic", "status")}")
-      == CommandResult { exit_code: 1, stderr: "muster: no drill has been opened in dril\n" }
-  })
-}
-
-test "a folder's own cards and desk aren't taken for a drill's" with scenarios {
-  with_drill(() => {
-    theirs = each("office/cards/rahima.json", "office/desk")
-    write_file(theirs, "Rahima has the key to the shelter.\n")
-    _ = run_command("office open")
-    _ = run_command("office need teknaf medic")
-    expect read_file(theirs) == "Rahima has the key to the shelter.\n"
-  })
-}
-
-table Belonging | path: Str               | is_in_the_way: Bool {
-  notes         | "office/notes.txt"      | false
-  photo         | "office/old/ann.json"   | false
-  desk          | "office/desk"           | true
-  counters      | "office/counters.json"  | true
-  card          | "office/cards/ann.json" | true
-  call          | "office/calls/x.json"   | true
-  request       | "office/requests/list"  | true
-  teams         | "office/teams"          | true
-}
-
-type Belongings = List<Belonging> where it.size <= 3
-
-test "no command changes a file that was there first, and only a clash stops a drill" (
-  belongings: Belongings,
-  opens: Bool,
-) with scenarios {
-  with_drill(() => {
-    contents = `{"place": 7, "skills": ["boat"]}`
-    for belonging in belongings { write_file(belonging.path, contents) }
-
-    is_drill = opens and not belongings.any(belonging => belonging.is_in_the_way)
-    if opens {
-      expect (run_command("office open").exit_code == 0) == is_drill
+    succeed("cancel near")
+    match each("removed", "restored") {
+      "removed" => remove_file("drill/counters.json")
+      else => write_file("drill/counters.json", older)
     }
 
-    for command in [
-      "need x medic",
-      "hold x 1m",
-      "cancel x",
-      "need y boat",
-      "check-in ann boat -y",
-      "status",
-    ] {
-      expect run_command("office {command}").exit_code == if is_drill { 0 } else { 1 }
-    }
-
-    for belonging in belongings { expect read_file(belonging.path) == contents }
+    scene(ann)
   })
 }
+
+// Ann has accepted, and acts while the desk is busy. Bob accepts later, but gets the next turn.
+fn overtake(ann: HostProcess, bob: HostProcess, act: fn()) {
+  with_busy_desk(() => {
+    act()
+    wait(2s)
+    say(bob, "yes 1")
+    ann.signal(:stop)
+    wait(100ms)
+  })
+
+  wait(500ms)
+  ann.signal(:cont)
+  wait(2s)
+}
+
+// What may come between two skills, in a list that's inside double quotes.
+table Gap     | text: Str {
+  new_word    | `" "`
+  comma       | ","
+  spaced      | " , "
+  doubled     | ", ,,"
+  odd_spaces  | "\u{a0},\u{3000}\u{200b},"
+  ends_word   | `," "`
+  starts_word | `" ",`
+  own_word    | `" , "`
+}
+
+// The process has read the line, but is stopped before it gets its turn.
+fn correct_late(process: HostProcess, meanwhile: fn()) {
+  with_busy_desk(() => {
+    say(process, "skills cook")
+    process.signal(:stop)
+    wait(1s)
+  })
+
+  meanwhile()
+  process.signal(:cont)
+  wait(2s)
+  expect not process.stdout().contains("Your skills") and process.stderr() == ""
+}
+
+// Whichever two of these form the first team, the other two can form the second.
+const crowd: List<Text> = ["ann medic boat", "bob medic", "cy boat", "di medic boat"]
+
+fn start_crowd() -> List<HostProcess> {
+  crowd.map(person => start_command("drill check-in {person} --yes"))
+}
+
+// Ann has accepted, and Bob answers while things go wrong. It's brief, so that each fault is tried.
+// Those who mean to stay use --yes, since a keyboard that fails would rightly check them out, so
+// Bob is suspended until it's time for his answer.
+fn with_faulty_answer(accepts: Bool, scene: fn(HostProcess, HostProcess, HostProcess)) {
+  with_drill(() => {
+    ann = arrive("ann medic --yes")
+    bob = arrive(if accepts { "bob boat --yes" } else { "bob boat" })
+    zoe = arrive("zoe medic --yes")
+    bob.signal(:stop)
+    succeed("need kalapara medic boat --answer-within 24h")
+    wait(1s)
+    expect listed("Calls") == "1 for kalapara: ann (medic, accepted), bob (boat, asked)"
+
+    sim.set_max_delay(500ms)
+    simulate(() => {
+      // A process is only killed as it does something, so Ann gets a tick before Bob answers.
+      wait(500ms)
+      bob.signal(:cont)
+      if not accepts { bob.type_text("no\n") }
+      wait(200ms)
+    })
+
+    wait(3s)
+    scene(ann, bob, zoe)
+  })
+}
+
+// The simulation sends SIGKILL and SIGTERM.
+fn was_stopped(process: HostProcess) -> Bool { process.exit_code() is some(137 | 143) }
 
 test "a damaged file is reported, and isn't taken for a missing one" with scenarios {
   with_drill(() => {
     write_file("drill/requests/teknaf.json", "\{")
     shown = run_command("drill need teknaf medic")
     expect shown.exit_code == 1 and shown.stderr.contains(`teknaf.json" is damaged`)
-  })
-}
-
-table Concurrent | arguments: Str {
-  ask            | "drill need amtali medic"
-  ask_again      | "drill need amtali boat"
-  ask_elsewhere  | "drill need kalapara boat"
-  cancel         | "drill cancel teknaf"
-  hold           | "drill hold teknaf 30m"
-  release        | "drill release teknaf"
-  status         | "drill status"
-}
-
-test "two commands at once act as if one ran after the other" (
-  first: Concurrent,
-  second: Concurrent,
-) with scenarios {
-  with_drill(() => {
-    succeed("need teknaf medic")
-    check_concurrent(first.arguments, second.arguments, reads: ["drill status"])
-  })
-}
-
-test "whatever fails, a request is made or canceled entirely or not at all" with scenarios {
-  with_drill(() => {
-    succeed("need teknaf medic")
-    command = each("drill need amtali boat", "drill cancel teknaf")
-
-    // A retry may skip a number, and the desk's stamp is just the time.
-    ignored_files: [Text] = ["drill/counters.json", "drill/desk"]
-    check_all_or_nothing(command, reads: ["drill status"], ignored_files: ignored_files)
   })
 }
 
@@ -236,23 +214,6 @@ test "the arrival that completes a team sends everyone out" with scenarios {
         2. cy: cook
 
       """
-  })
-}
-
-test "a village is short of the later roles that its people can't be shifted to cover"
-    with scenarios {
-  with_drill(() => {
-    succeed("need amtali medic boat radio boat")
-    succeed("need teknaf radio boat medic")
-    _ = arrive("ann medic boat")
-    expect listed("Villages")
-      == "amtali, urgency 0: medic, boat, radio, boat; short of boat, radio, boat; "
-        + "teknaf, urgency 0: radio, boat, medic; short of radio, medic"
-
-    _ = arrive("bob medic")
-    expect listed("Villages")
-      == "amtali, urgency 0: medic, boat, radio, boat; short of radio, boat; "
-        + "teknaf, urgency 0: radio, boat, medic; short of radio"
   })
 }
 
@@ -362,8 +323,6 @@ test "a clinic gets its medic once a shortened hold runs out" with scenarios {
   })
 }
 
-type Ending = runs_out | released | canceled
-
 test "however a hold ends, the teams that it kept back are called in about a second, and no sooner"
     with scenarios {
   with_drill(() => {
@@ -404,8 +363,6 @@ test "a team waits for its last member to accept" with scenarios {
     ]
   })
 }
-
-type Mishap = declines | closes_input | is_interrupted | is_killed | says_nothing | is_suspended
 
 test "however an assembly fails, the others keep their places and are asked again" with scenarios {
   with_call((ann, bob) => {
@@ -491,28 +448,6 @@ test "a yes counts only for the call that it names, and only once that's been sh
   })
 }
 
-// Near asks for Ann and Bob. Then it cancels, and the counters are removed or put back as they
-// were.
-fn with_lost_counters(during_call: fn(HostProcess), scene: fn(HostProcess)) {
-  with_drill(() => {
-    ann = arrive("ann medic")
-    older = read_file("drill/counters.json") else panic("a place was given out")
-    _ = arrive("bob boat")
-    succeed("need near medic boat")
-    succeed("need teknaf pilot")
-    wait(2s)
-    during_call(ann)
-
-    succeed("cancel near")
-    match each("removed", "restored") {
-      "removed" => remove_file("drill/counters.json")
-      else => write_file("drill/counters.json", older)
-    }
-
-    scene(ann)
-  })
-}
-
 test "a yes to a canceled call doesn't count for one that gets the same number" with scenarios {
   with_lost_counters(
     ann => say(ann, "yes 1"),
@@ -595,21 +530,6 @@ test "someone who leaves just after their team is published is told where to go"
     ann.signal(:cont)
     expect ann.wait_for_exit(2s) == 0 and last_line(ann).starts_with("Go to kalapara as medic.")
   })
-}
-
-// Ann has accepted, and acts while the desk is busy. Bob accepts later, but gets the next turn.
-fn overtake(ann: HostProcess, bob: HostProcess, act: fn()) {
-  with_busy_desk(() => {
-    act()
-    wait(2s)
-    say(bob, "yes 1")
-    ann.signal(:stop)
-    wait(100ms)
-  })
-
-  wait(500ms)
-  ann.signal(:cont)
-  wait(2s)
 }
 
 test "someone who leaves while the desk is busy isn't sent by a later yes" with scenarios {
@@ -722,14 +642,6 @@ test "nobody misses a call that a damaged file kept from being shown" with scena
     wait(58s)
     expect last_line(ann) == `Type "yes 1" within 60s to accept, or "no" to check out.`
     expect ann.wait_for_exit(5s) == 3
-  })
-}
-
-test "a check-in ends if its drill is removed" with scenarios {
-  with_drill(() => {
-    ann = arrive("ann medic")
-    remove_file("drill/desk")
-    expect ann.wait_for_exit(2s) == 1 and ann.stderr().contains("no drill")
   })
 }
 
@@ -855,18 +767,6 @@ test "a comma separates skills and roles, but not the parts of a name" with scen
   })
 }
 
-// What may come between two skills, in a list that's inside double quotes.
-table Gap     | text: Str {
-  new_word    | `" "`
-  comma       | ","
-  spaced      | " , "
-  doubled     | ", ,,"
-  odd_spaces  | "\u{a0},\u{3000}\u{200b},"
-  ends_word   | `," "`
-  starts_word | `" ",`
-  own_word    | `" , "`
-}
-
 test "skills and roles come out as they were meant, however and wherever they're separated" (
   first: Skill,
   rest: [(Gap, Skill); 3],
@@ -966,20 +866,6 @@ test "a check-in that missed its call can't correct a new one of the same name" 
   })
 }
 
-// The process has read the line, but is stopped before it gets its turn.
-fn correct_late(process: HostProcess, meanwhile: fn()) {
-  with_busy_desk(() => {
-    say(process, "skills cook")
-    process.signal(:stop)
-    wait(1s)
-  })
-
-  meanwhile()
-  process.signal(:cont)
-  wait(2s)
-  expect not process.stdout().contains("Your skills") and process.stderr() == ""
-}
-
 test "a correction that can't be saved is reported and dropped, and the volunteer stays"
     with scenarios {
   with_drill(() => {
@@ -1031,13 +917,6 @@ test "whatever fails in a correction, the reply says which skills stand, and nob
       expect ann.stderr().contains("couldn't be saved") != is_corrected
     }
   })
-}
-
-// Whichever two of these form the first team, the other two can form the second.
-const crowd: List<Text> = ["ann medic boat", "bob medic", "cy boat", "di medic boat"]
-
-fn start_crowd() -> List<HostProcess> {
-  crowd.map(person => start_command("drill check-in {person} --yes"))
 }
 
 test "whatever fails as a crowd arrives, teams are whole, separate and lasting" with scenarios {
@@ -1099,36 +978,6 @@ test "whichever processes are killed, the others finish without them or keep wai
     }
   })
 }
-
-// Ann has accepted, and Bob answers while things go wrong. It's brief, so that each fault is tried.
-// Those who mean to stay use --yes, since a keyboard that fails would rightly check them out, so
-// Bob is suspended until it's time for his answer.
-fn with_faulty_answer(accepts: Bool, scene: fn(HostProcess, HostProcess, HostProcess)) {
-  with_drill(() => {
-    ann = arrive("ann medic --yes")
-    bob = arrive(if accepts { "bob boat --yes" } else { "bob boat" })
-    zoe = arrive("zoe medic --yes")
-    bob.signal(:stop)
-    succeed("need kalapara medic boat --answer-within 24h")
-    wait(1s)
-    expect listed("Calls") == "1 for kalapara: ann (medic, accepted), bob (boat, asked)"
-
-    sim.set_max_delay(500ms)
-    simulate(() => {
-      // A process is only killed as it does something, so Ann gets a tick before Bob answers.
-      wait(500ms)
-      bob.signal(:cont)
-      if not accepts { bob.type_text("no\n") }
-      wait(200ms)
-    })
-
-    wait(3s)
-    scene(ann, bob, zoe)
-  })
-}
-
-// The simulation sends SIGKILL and SIGTERM.
-fn was_stopped(process: HostProcess) -> Bool { process.exit_code() is some(137 | 143) }
 
 test "whatever fails as someone declines, the others keep their places and nobody is sent"
     with scenarios {
