@@ -3,7 +3,8 @@
 import io
 import json
 import server/scenarios {
-  CommandResult, HostProcess, main_host, read_file, run_command, start_command, wait,
+  CommandResult, HostProcess, main_host, read_file, remove_file, run_command, set_disk_fault,
+  start_command, wait, write_file,
 }
 import /src/main as program
 import /src/records { Request }
@@ -74,4 +75,27 @@ pub fn with_busy_desk(is_reading: Bool = false, scene: fn()) {
     scene()
     lock.unlock()
   })
+}
+
+// The simulation sends SIGKILL and SIGTERM.
+pub fn was_stopped(process: HostProcess) -> Bool { process.exit_code() is some(137 | 143) }
+
+pub type Holdup = long_turn | long_status | slow_disk | full_disk | damaged_file
+pub type Reply = in_advance | at_once | at_last_moment | silence
+pub type Seconds = Int where 1 <= it <= 4
+
+pub fn with_holdup(holdup: Holdup, scene: fn()) {
+  match holdup {
+    :long_turn | :long_status => with_busy_desk(is_reading: holdup == :long_status, scene)
+    :slow_disk | :full_disk => {
+      set_disk_fault(if holdup == :full_disk { :full } else { :slow(400ms) }, optional: true)
+      scene()
+      set_disk_fault(:ok)
+    }
+    :damaged_file => {
+      write_file("drill/requests/amtali.json", "\{")
+      scene()
+      remove_file("drill/requests/amtali.json")
+    }
+  }
 }

@@ -1,31 +1,9 @@
 // Whatever keeps a check-in from the desk, and for however long, its volunteer gets the whole time
 // to answer, and misses the call only by letting that run out.
-import server/scenarios {
-  HostProcess, main_host, remove_file, run_command, set_disk_fault, start_command, wait, write_file,
-}
-import ./helpers { succeed, with_busy_desk, with_drill }
-
-type Holdup = long_turn | long_status | slow_disk | full_disk | damaged_file
-type Reply = in_advance | at_once | at_last_moment | silence
-type Seconds = Int where 1 <= it <= 4
+import server/scenarios { HostProcess, main_host, run_command, start_command, wait }
+import ./helpers { Holdup, Reply, Seconds, succeed, with_drill, with_holdup }
 
 const step = 100ms
-
-fn with_holdup(holdup: Holdup, scene: fn()) {
-  match holdup {
-    :long_turn | :long_status => with_busy_desk(is_reading: holdup == :long_status, scene)
-    :slow_disk | :full_disk => {
-      set_disk_fault(if holdup == :full_disk { :full } else { :slow(400ms) }, optional: true)
-      scene()
-      set_disk_fault(:ok)
-    }
-    :damaged_file => {
-      write_file("drill/requests/amtali.json", "\{")
-      scene()
-      remove_file("drill/requests/amtali.json")
-    }
-  }
-}
 
 fn use_up_watches() {
   main_host().edit_disk(disk => { disk.max_watches = 0 })
@@ -58,29 +36,6 @@ fn Person.watch(edit self, time: Duration) {
 
     wait(step)
   }
-}
-
-test "a volunteer misses a call only by staying silent for the whole time after it's shown" (
-  holdup: Holdup,
-  begins_before_shown: Bool,
-  reply: Reply,
-  to_answer: Seconds,
-  lasts: Seconds,
-  has_inotify: Bool,
-) with scenarios {
-  set_time_limit(120s)
-  check_time_to_answer(holdup, begins_before_shown, reply, to_answer, lasts, has_inotify)
-}
-
-test "a yes at the last moment counts, though it comes just as the trouble clears" with scenarios {
-  check_time_to_answer(
-    holdup: each(:full_disk, :damaged_file),
-    begins_before_shown: false,
-    reply: :at_last_moment,
-    to_answer: 2,
-    lasts: 1,
-    has_inotify: each(true, false),
-  )
 }
 
 fn check_time_to_answer(
@@ -118,6 +73,35 @@ fn check_time_to_answer(
   })
 }
 
+type Exit = says_no | ends_input | interrupts | hangs_up
+type Tenths = Int where 0 <= it <= 9
+
+// What the process still has to save when its volunteer leaves.
+type Backlog = nothing | yes | correction | correction_and_yes
+
+test "a volunteer misses a call only by staying silent for the whole time after it's shown" (
+  holdup: Holdup,
+  begins_before_shown: Bool,
+  reply: Reply,
+  to_answer: Seconds,
+  lasts: Seconds,
+  has_inotify: Bool,
+) with scenarios {
+  set_time_limit(120s)
+  check_time_to_answer(holdup, begins_before_shown, reply, to_answer, lasts, has_inotify)
+}
+
+test "a yes at the last moment counts, though it comes just as the trouble clears" with scenarios {
+  check_time_to_answer(
+    holdup: each(:full_disk, :damaged_file),
+    begins_before_shown: false,
+    reply: :at_last_moment,
+    to_answer: 2,
+    lasts: 1,
+    has_inotify: each(true, false),
+  )
+}
+
 test "a correction takes nothing from the time to answer, whether or not it's saved" (
   holdup: Holdup,
   to_answer: Seconds,
@@ -148,12 +132,6 @@ test "a correction takes nothing from the time to answer, whether or not it's sa
       != ann.stderr().contains("couldn't be saved")
   })
 }
-
-type Exit = says_no | ends_input | interrupts | hangs_up
-type Tenths = Int where 0 <= it <= 9
-
-// What the process still has to save when its volunteer leaves.
-type Backlog = nothing | yes | correction | correction_and_yes
 
 test "nobody is sent who left a second before the last yes, whatever their process was waiting for" (
   holdup: Holdup,
