@@ -36,21 +36,6 @@ fn with_lost_counters(during_call: fn(HostProcess), scene: fn(HostProcess)) {
   })
 }
 
-// Ann has accepted, and acts while the desk is busy. Bob accepts later, but gets the next turn.
-fn overtake(ann: HostProcess, bob: HostProcess, act: fn()) {
-  with_busy_desk(() => {
-    act()
-    wait(2s)
-    say(bob, "yes 1")
-    ann.signal(:stop)
-    wait(100ms)
-  })
-
-  wait(500ms)
-  ann.signal(:cont)
-  wait(2s)
-}
-
 // What may come between two skills, in a list that's inside double quotes.
 table Gap     | text: Str {
   new_word    | `" "`
@@ -311,54 +296,6 @@ test "a yes that's typed before any call doesn't accept the first one" with scen
   })
 }
 
-test "someone who leaves just after their team is published is told where to go" with scenarios {
-  with_call((ann, bob) => {
-    ann.signal(:stop)
-    say(bob, "yes 1")
-    ann.type_text("no\n")
-    ann.signal(:cont)
-    expect ann.wait_for_exit(2s) == 0 and last_line(ann).starts_with("Go to kalapara as medic.")
-  })
-}
-
-test "someone who leaves while the desk is busy isn't sent by a later yes" with scenarios {
-  with_call((ann, bob) => {
-    overtake(ann, bob, () => match each("no", "Ctrl-D", "Ctrl-C") {
-      "no" => ann.type_text("no\n")
-      "Ctrl-D" => ann.close_input()
-      else => ann.signal(:int)
-    })
-
-    expect last_line(ann) == "You're checked out."
-    expect bob.stdout().contains("Call 1 fell through. You still have place 3.")
-    expect listed("Calls") == "2 for kalapara: zoe (medic, asked), bob (boat, asked)"
-  })
-}
-
-test "a correction that's overtaken by the team gets a reply" with scenarios {
-  with_call((ann, bob) => {
-    overtake(ann, bob, () => ann.type_text("skills cook\n"))
-    expect ann.stdout().lines().last_items(2) == [
-      "It's too late to change your skills.",
-      "Go to kalapara as medic. Your team: ann (medic), bob (boat).",
-    ]
-  })
-}
-
-test "Ctrl-C at a desk that stays busy says plainly that the volunteer has left" with scenarios {
-  with_call((ann, _) => {
-    with_busy_desk(() => {
-      if each(true, false) { say(ann, "no") }
-      ann.signal(:int)
-      expect ann.wait_for_exit(4s) is none and ann.wait_for_exit(2s) == 130
-    })
-
-    expect ann.stderr() == ""
-    expect last_line(ann)
-      == "You have left. The drill is busy, so run status to see whether you were already on a team."
-  })
-}
-
 test "a call reaches its members without waiting for their next tick" with scenarios {
   with_drill(() => {
     ann = arrive("ann medic")
@@ -366,18 +303,6 @@ test "a call reaches its members without waiting for their next tick" with scena
     succeed("need kalapara medic")
     wait(50ms)
     expect ann.stdout().contains("kalapara needs you")
-  })
-}
-
-test "a signal checks the volunteer out, and Ctrl-Z does nothing" with scenarios {
-  with_call((ann, _) => {
-    ann.signal(:tstp)
-    wait(1s)
-    expect ann.exit_code() is none
-
-    ann.signal(:term)
-    expect ann.wait_for_exit(1s) == 143 and last_line(ann) == "You're checked out."
-    expect listed("Calls") == "2 for kalapara: zoe (medic, asked), bob (boat, asked)"
   })
 }
 

@@ -2,7 +2,7 @@
 import sim
 import server/scenarios { CommandResult, HostProcess, run_command, set_disk_fault, wait }
 import ./helpers {
-  arrive, last_line, listed, refuse, say, succeed, was_stopped, with_busy_desk, with_call,
+  arrive, last_line, listed, overtake, refuse, say, succeed, was_stopped, with_busy_desk, with_call,
   with_drill,
 }
 
@@ -213,5 +213,15 @@ test "whatever fails in a correction, the reply says which skills stand, and nob
     if not was_stopped(ann) {
       expect ann.stderr().contains("couldn't be saved") != is_corrected
     }
+  })
+}
+
+test "a correction that's overtaken by the team gets a reply" with scenarios {
+  with_call((ann, bob) => {
+    overtake(ann, bob, () => ann.type_text("skills cook\n"))
+    expect ann.stdout().lines().last_items(2) == [
+      "It's too late to change your skills.",
+      "Go to kalapara as medic. Your team: ann (medic), bob (boat).",
+    ]
   })
 }

@@ -99,3 +99,18 @@ pub fn with_holdup(holdup: Holdup, scene: fn()) {
     }
   }
 }
+
+// Ann has accepted, and acts while the desk is busy. Bob accepts later, but gets the next turn.
+pub fn overtake(ann: HostProcess, bob: HostProcess, act: fn()) {
+  with_busy_desk(() => {
+    act()
+    wait(2s)
+    say(bob, "yes 1")
+    ann.signal(:stop)
+    wait(100ms)
+  })
+
+  wait(500ms)
+  ann.signal(:cont)
+  wait(2s)
+}

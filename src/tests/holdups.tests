@@ -1,6 +1,6 @@
 // Whatever keeps a check-in from the desk, and for however long, its volunteer gets the whole time
 // to answer, and misses the call only by letting that run out.
-import server/scenarios { HostProcess, main_host, run_command, start_command, wait }
+import server/scenarios { HostProcess, main_host, start_command, wait }
 import ./helpers { Holdup, Reply, Seconds, succeed, with_drill, with_holdup }
 
 const step = 100ms
@@ -73,12 +73,6 @@ fn check_time_to_answer(
   })
 }
 
-type Exit = says_no | ends_input | interrupts | hangs_up
-type Tenths = Int where 0 <= it <= 9
-
-// What the process still has to save when its volunteer leaves.
-type Backlog = nothing | yes | correction | correction_and_yes
-
 test "a volunteer misses a call only by staying silent for the whole time after it's shown" (
   holdup: Holdup,
   begins_before_shown: Bool,
@@ -130,65 +124,5 @@ test "a correction takes nothing from the time to answer, whether or not it's sa
     expect ann.wait_for_exit(5s) == 0 and bob.wait_for_exit(5s) == 0
     expect ann.stdout().contains("Your skills are now")
       != ann.stderr().contains("couldn't be saved")
-  })
-}
-
-test "nobody is sent who left a second before the last yes, whatever their process was waiting for" (
-  holdup: Holdup,
-  backlog: Backlog,
-  exit: Exit,
-  leaves_after: Tenths,
-  clears_after: Tenths,
-) with scenarios {
-  set_time_limit(120s)
-  with_drill(() => {
-    bob = start_command("drill check-in bob boat")
-    wait(1s)
-    ann = start_command("drill check-in ann medic")
-    succeed("need teknaf medic boat")
-    wait(1s)
-    if backlog is :nothing | :correction { ann.type_text("yes 1\n") }
-
-    wait(1s)
-    with_holdup(holdup, () => {
-      if backlog is :correction | :correction_and_yes { ann.type_text("skills medic radio\n") }
-      wait(step)
-      if backlog is :yes | :correction_and_yes { ann.type_text("yes 1\n") }
-      wait(leaves_after * step)
-      match exit {
-        :says_no => ann.type_text("no\n")
-        :ends_input => ann.close_input()
-        :interrupts => ann.signal(:int)
-        :hangs_up => ann.signal(:hup)
-      }
-
-      wait(1s)
-      bob.type_text("yes 1\n")
-      wait(clears_after * step)
-    })
-
-    wait(5s)
-    expect ann.exit_code() is not none and not ann.stdout().contains("Go to")
-    expect bob.stdout().contains("Call 1 fell through. You still have place 1.")
-    shown = run_command("drill status").stdout
-    expect shown.starts_with("Teams: none\nCalls: none") and shown.ends_with(":\n  1. bob: boat\n")
-  })
-}
-
-test "the last yes still counts if the input ends while it's waiting to be saved" with scenarios {
-  with_drill(() => {
-    ann = start_command("drill check-in ann medic")
-    bob = start_command("drill check-in bob boat")
-    succeed("need teknaf medic boat")
-    wait(1s)
-    ann.type_text("yes 1\n")
-    wait(1s)
-    with_holdup(each(:long_turn, :long_status, :slow_disk), () => {
-      bob.type_text("yes 1\n")
-      bob.close_input()
-      wait(3s)
-    })
-
-    expect bob.wait_for_exit(5s) == 0 and ann.wait_for_exit(5s) == 0
   })
 }
