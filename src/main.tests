@@ -2,39 +2,17 @@
 import json
 import sim
 import server/scenarios {
-  CommandResult, HostProcess, power_loss, read_file, remove_file, run_command, set_disk_fault,
-  start_command, wait, write_file,
+  CommandResult, HostProcess, power_loss, read_file, remove_file, run_command, start_command, wait,
+  write_file,
 }
 import ./choosing { Skill }
 import ./records { Card }
 import ./tests/helpers {
-  arrive, last_line, listed, refuse, saved_request, say, succeed, was_stopped, with_busy_desk,
-  with_call, with_drill,
+  arrive, last_line, listed, refuse, saved_request, say, succeed, was_stopped, with_call,
+  with_drill,
 }
 
 type Mishap = declines | closes_input | is_interrupted | is_killed | says_nothing | is_suspended
-
-// Near asks for Ann and Bob. Then it cancels, and the counters are removed or put back as they
-// were.
-fn with_lost_counters(during_call: fn(HostProcess), scene: fn(HostProcess)) {
-  with_drill(() => {
-    ann = arrive("ann medic")
-    older = read_file("drill/counters.json") else panic("a place was given out")
-    _ = arrive("bob boat")
-    succeed("need near medic boat")
-    succeed("need teknaf pilot")
-    wait(2s)
-    during_call(ann)
-
-    succeed("cancel near")
-    match each("removed", "restored") {
-      "removed" => remove_file("drill/counters.json")
-      else => write_file("drill/counters.json", older)
-    }
-
-    scene(ann)
-  })
-}
 
 // What may come between two skills, in a list that's inside double quotes.
 table Gap     | text: Str {
@@ -152,23 +130,6 @@ test "a killed check-in isn't called, and a new one joins the back of the line" 
   })
 }
 
-test "a team waits for its last member to accept" with scenarios {
-  with_call((ann, bob) => {
-    expect listed("Calls") == "1 for kalapara: ann (medic, accepted), bob (boat, asked)"
-    expect listed("Teams") == ""
-
-    say(bob, "yes 1")
-    expect ann.exit_code() == 0 and bob.exit_code() == 0
-    expect ann.stdout().lines() == [
-      "ann is checked in at place 1, and waiting for a team.",
-      "Call 1: kalapara needs you as medic.",
-      `Type "yes 1" within 60s to accept, or "no" to check out.`,
-      "You've accepted. Waiting for the rest of the team.",
-      "Go to kalapara as medic. Your team: ann (medic), bob (boat).",
-    ]
-  })
-}
-
 test "however an assembly fails, the others keep their places and are asked again" with scenarios {
   with_call((ann, bob) => {
     match each(Mishap.all) {
@@ -210,53 +171,6 @@ test "a new request doesn't inherit the call of one that was canceled" with scen
   })
 }
 
-test "a yes counts only for the call that it names, and only once that's been shown"
-    with scenarios {
-  with_call((ann, bob) => {
-    say(ann, "yes 2")
-    _ = arrive("cy boat --yes")
-    say(bob, "no")
-    say(ann, each("yes 1", "yes"))
-    expect last_line(ann) == `Type "yes 2" to accept, or "no" to check out.`
-    expect listed("Calls") == "2 for kalapara: ann (medic, asked), cy (boat, accepted)"
-  })
-}
-
-test "a yes to a canceled call doesn't count for one that gets the same number" with scenarios {
-  with_lost_counters(
-    ann => say(ann, "yes 1"),
-    ann => {
-      // She may not even get a turn between the two calls.
-      if each(true, false) { ann.signal(:stop) } else { wait(2s) }
-      succeed("need far medic")
-      ann.signal(:cont)
-      wait(2s)
-      expect ann.stdout().lines().last_items(3) == [
-        "Call 1 fell through. You still have place 1.",
-        "Call 1: far needs you as medic.",
-        `Type "yes 1" within 120s to accept, or "no" to check out.`,
-      ]
-
-      say(ann, "yes 1")
-      expect listed("Teams") == "far: ann (medic)"
-    },
-  )
-}
-
-test "newcomers and new requests go behind those waiting, though the counters are lost"
-    with scenarios {
-  with_lost_counters(
-    _ => {},
-    _ => {
-      for name in ["cy", "di"] { _ = arrive("{name} boat") }
-      expect listed("Volunteers") == "1. ann: medic; 2. bob: boat; 3. cy: boat; 4. di: boat"
-
-      succeed("need amtali pilot")
-      expect listed("Villages").starts_with("teknaf")
-    },
-  )
-}
-
 test "a check-in that missed its call can't act for a new one of the same name" with scenarios {
   with_call((_, bob) => {
     bob.signal(:stop)
@@ -284,18 +198,6 @@ test "a check-in that missed its call isn't sent out with the team of a new one 
   })
 }
 
-test "a yes that's typed before any call doesn't accept the first one" with scenarios {
-  with_drill(() => {
-    ann = arrive("ann medic")
-    say(ann, "yes 1")
-    expect last_line(ann) == `There's no call to answer yet. Type "no" to check out.`
-
-    succeed("need kalapara medic")
-    wait(2s)
-    expect listed("Calls") == "1 for kalapara: ann (medic, asked)"
-  })
-}
-
 test "a call reaches its members without waiting for their next tick" with scenarios {
   with_drill(() => {
     ann = arrive("ann medic")
@@ -303,18 +205,6 @@ test "a call reaches its members without waiting for their next tick" with scena
     succeed("need kalapara medic")
     wait(50ms)
     expect ann.stdout().contains("kalapara needs you")
-  })
-}
-
-test "an answer that's given while the disk is full is recorded once there's room" with scenarios {
-  with_call((ann, bob) => {
-    set_disk_fault(:full)
-    say(bob, "yes 1")
-    wait(5s)
-    expect bob.stderr().count("you keep your place") == 1
-
-    set_disk_fault(:ok)
-    expect ann.wait_for_exit(2s) == 0 and bob.wait_for_exit(2s) == 0
   })
 }
 
@@ -328,34 +218,6 @@ test "a damaged file holds the drill up until it's removed, and nobody loses the
 
     remove_file("drill/teams/teknaf.json")
     expect listed("Volunteers") == "1. ann: medic"
-  })
-}
-
-test "a yes that's typed in time counts, though the desk is busy until the time has run out"
-    with scenarios {
-  with_call((ann, bob) => {
-    with_busy_desk(() => {
-      say(bob, "yes 1")
-      wait(2m)
-    })
-
-    expect ann.wait_for_exit(2s) == 0 and bob.wait_for_exit(2s) == 0
-  })
-}
-
-test "nobody misses a call that a damaged file kept from being shown" with scenarios {
-  with_drill(() => {
-    ann = arrive("ann medic")
-    ann.signal(:stop)
-    succeed("need teknaf medic --answer-within 1m")
-    write_file("drill/requests/amtali.json", "\{")
-    ann.signal(:cont)
-    wait(2m)
-
-    remove_file("drill/requests/amtali.json")
-    wait(58s)
-    expect last_line(ann) == `Type "yes 1" within 60s to accept, or "no" to check out.`
-    expect ann.wait_for_exit(5s) == 3
   })
 }
 

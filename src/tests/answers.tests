@@ -1,7 +1,7 @@
 // What a volunteer types counts as of when they typed it, however long their process takes to get
 // to it. These tests go only by what the terminal showed, and what the status says.
 import server/scenarios { HostProcess, remove_file, run_command, wait }
-import ./helpers { arrive, succeed, with_busy_desk, with_drill }
+import ./helpers { arrive, last_line, listed, say, succeed, with_busy_desk, with_call, with_drill }
 
 fn status() -> Text { run_command("drill status").stdout }
 
@@ -17,6 +17,47 @@ fn type_yes(process: HostProcess, typed: CallNumber?, village: Str) -> Bool {
   is_shown = process.stdout().contains("Call {number}: {village} needs you")
   process.type_text("yes {number}\n")
   is_shown
+}
+
+test "a team waits for its last member to accept" with scenarios {
+  with_call((ann, bob) => {
+    expect listed("Calls") == "1 for kalapara: ann (medic, accepted), bob (boat, asked)"
+    expect listed("Teams") == ""
+
+    say(bob, "yes 1")
+    expect ann.exit_code() == 0 and bob.exit_code() == 0
+    expect ann.stdout().lines() == [
+      "ann is checked in at place 1, and waiting for a team.",
+      "Call 1: kalapara needs you as medic.",
+      `Type "yes 1" within 60s to accept, or "no" to check out.`,
+      "You've accepted. Waiting for the rest of the team.",
+      "Go to kalapara as medic. Your team: ann (medic), bob (boat).",
+    ]
+  })
+}
+
+test "a yes counts only for the call that it names, and only once that's been shown"
+    with scenarios {
+  with_call((ann, bob) => {
+    say(ann, "yes 2")
+    _ = arrive("cy boat --yes")
+    say(bob, "no")
+    say(ann, each("yes 1", "yes"))
+    expect last_line(ann) == `Type "yes 2" to accept, or "no" to check out.`
+    expect listed("Calls") == "2 for kalapara: ann (medic, asked), cy (boat, accepted)"
+  })
+}
+
+test "a yes that's typed before any call doesn't accept the first one" with scenarios {
+  with_drill(() => {
+    ann = arrive("ann medic")
+    say(ann, "yes 1")
+    expect last_line(ann) == `There's no call to answer yet. Type "no" to check out.`
+
+    succeed("need kalapara medic")
+    wait(2s)
+    expect listed("Calls") == "1 for kalapara: ann (medic, asked)"
+  })
 }
 
 test "a yes counts for the call that had been shown when it was typed, and for no other" (

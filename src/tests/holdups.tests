@@ -1,7 +1,12 @@
 // Whatever keeps a check-in from the desk, and for however long, its volunteer gets the whole time
 // to answer, and misses the call only by letting that run out.
-import server/scenarios { HostProcess, main_host, start_command, wait }
-import ./helpers { Holdup, Reply, Seconds, succeed, with_drill, with_holdup }
+import server/scenarios {
+  HostProcess, main_host, remove_file, set_disk_fault, start_command, wait, write_file,
+}
+import ./helpers {
+  Holdup, Reply, Seconds, arrive, last_line, say, succeed, with_busy_desk, with_call, with_drill,
+  with_holdup,
+}
 
 const step = 100ms
 
@@ -124,5 +129,45 @@ test "a correction takes nothing from the time to answer, whether or not it's sa
     expect ann.wait_for_exit(5s) == 0 and bob.wait_for_exit(5s) == 0
     expect ann.stdout().contains("Your skills are now")
       != ann.stderr().contains("couldn't be saved")
+  })
+}
+
+test "an answer that's given while the disk is full is recorded once there's room" with scenarios {
+  with_call((ann, bob) => {
+    set_disk_fault(:full)
+    say(bob, "yes 1")
+    wait(5s)
+    expect bob.stderr().count("you keep your place") == 1
+
+    set_disk_fault(:ok)
+    expect ann.wait_for_exit(2s) == 0 and bob.wait_for_exit(2s) == 0
+  })
+}
+
+test "a yes that's typed in time counts, though the desk is busy until the time has run out"
+    with scenarios {
+  with_call((ann, bob) => {
+    with_busy_desk(() => {
+      say(bob, "yes 1")
+      wait(2m)
+    })
+
+    expect ann.wait_for_exit(2s) == 0 and bob.wait_for_exit(2s) == 0
+  })
+}
+
+test "nobody misses a call that a damaged file kept from being shown" with scenarios {
+  with_drill(() => {
+    ann = arrive("ann medic")
+    ann.signal(:stop)
+    succeed("need teknaf medic --answer-within 1m")
+    write_file("drill/requests/amtali.json", "\{")
+    ann.signal(:cont)
+    wait(2m)
+
+    remove_file("drill/requests/amtali.json")
+    wait(58s)
+    expect last_line(ann) == `Type "yes 1" within 60s to accept, or "no" to check out.`
+    expect ann.wait_for_exit(5s) == 3
   })
 }
