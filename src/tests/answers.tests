@@ -1,7 +1,9 @@
 // What a volunteer types counts as of when they typed it, however long their process takes to get
-// to it. These tests go only by what the terminal showed, and what the status says.
-import server/scenarios { HostProcess, remove_file, run_command, wait }
-import ./helpers { arrive, last_line, listed, say, succeed, with_busy_desk, with_call, with_drill }
+// to it.
+import server/scenarios { CommandResult, HostProcess, remove_file, run_command, wait }
+import ./helpers {
+  arrive, last_line, listed, refuse, say, succeed, with_busy_desk, with_call, with_drill,
+}
 
 fn status() -> Text { run_command("drill status").stdout }
 
@@ -60,6 +62,54 @@ test "a yes that's typed before any call doesn't accept the first one" with scen
   })
 }
 
+test "a script's lines are heard in order, and only a yes to the call that's shown counts"
+    with scenarios {
+  with_drill(() => {
+    succeed("need Clinic medic --answer-within 90s")
+    typed = "yes\nyes 2\nnot just now\nNo thanks\nyes 1\n"
+    expect run_command("drill check-in Ann medic", input: typed) == CommandResult {
+      exit_code: 3,
+      stdout: """
+        ann is checked in at place 1, and waiting for a team.
+        Call 1: clinic needs you as medic.
+        Type "yes 1" within 90s to accept, or "no" to check out.
+        Type "yes 1" to accept, or "no" to check out.
+        Type "yes 1" to accept, or "no" to check out.
+        Type "yes 1" to accept, or "no" to check out.
+        You're checked out.
+
+        """,
+    }
+
+    expect run_command("drill check-in Ann medic", input: "yes 1\n YES  2 \nskills cook\n")
+      == CommandResult {
+        stdout: """
+          ann is checked in at place 2, and waiting for a team.
+          Call 2: clinic needs you as medic.
+          Type "yes 2" within 90s to accept, or "no" to check out.
+          Type "yes 2" to accept, or "no" to check out.
+          It's too late to change your skills.
+          Go to clinic as medic. Your team: ann (medic).
+
+          """,
+      }
+
+    refuse("check-in ' ANN ' boat", `"ann" is already on the team for clinic, as medic`)
+  })
+}
+
+test "a script may send a yes in one piece with a correction, and a terminal may not"
+    with scenarios {
+  with_drill(() => {
+    succeed("need clinic medic")
+    has_terminal = each(true, false)
+    say(arrive("ann medik", has_terminal), "skills medic\nyes 1")
+    expect listed("Teams") == if has_terminal { "" } else { "clinic: ann (medic)" }
+    expect listed("Calls") == if has_terminal { "1 for clinic: ann (medic, asked)" } else { "" }
+  })
+}
+
+// This goes only by what the terminal showed, and what the status says.
 test "a yes counts for the call that had been shown when it was typed, and for no other" (
   rounds: [Round; 3],
   has_terminal: Bool,

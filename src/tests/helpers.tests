@@ -9,6 +9,7 @@ import server/scenarios {
 import /src/main as program
 import /src/records { Request }
 
+// Opens a drill in the folder "drill". The other helpers' commands are for that drill.
 pub fn with_drill(scene: fn()) {
   scenarios.run(program.main, autostart: false, () => {
     succeed("open")
@@ -80,9 +81,8 @@ pub fn with_busy_desk(is_reading: Bool = false, scene: fn()) {
 // The simulation sends SIGKILL and SIGTERM.
 pub fn was_stopped(process: HostProcess) -> Bool { process.exit_code() is some(137 | 143) }
 
+// What may keep a check-in from finishing a turn.
 pub type Holdup = long_turn | long_status | slow_disk | full_disk | damaged_file
-pub type Reply = in_advance | at_once | at_last_moment | silence
-pub type Seconds = Int where 1 <= it <= 4
 
 pub fn with_holdup(holdup: Holdup, scene: fn()) {
   match holdup {

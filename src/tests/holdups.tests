@@ -4,9 +4,11 @@ import server/scenarios {
   HostProcess, main_host, remove_file, set_disk_fault, start_command, wait, write_file,
 }
 import ./helpers {
-  Holdup, Reply, Seconds, arrive, last_line, say, succeed, with_busy_desk, with_call, with_drill,
-  with_holdup,
+  Holdup, arrive, last_line, say, succeed, with_busy_desk, with_call, with_drill, with_holdup,
 }
+
+type Reply = in_advance | at_once | at_last_moment | silence
+type Seconds = Int where 1 <= it <= 4
 
 const step = 100ms
 
