@@ -2,10 +2,11 @@
 import io
 import system
 import tasks
+import ./answers { Answer }
 import ./bell { Bell }
 import ./board { Board, Posting, is_acceptance, may_call, may_correct, posting_in }
 import ./desk { Desk, HeldCard }
-import ./keyboard { Answer, Keyboard }
+import ./keyboard { Keyboard }
 import ./names { Name }
 import ./records { Card, Roster, Seat, Skills }
 import ./screen { Screen }
