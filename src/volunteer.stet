@@ -8,9 +8,9 @@ import ./board { Board, Posting, is_acceptance, may_call, may_correct, posting_i
 import ./desk { Desk, HeldCard }
 import ./keyboard { Keyboard }
 import ./names { Name }
+import ./news { Call, Standing }
 import ./records { Card, Roster, Seat, Skills }
 import ./screen { Screen }
-import ./status
 
 // How often a waiting process looks at its card, and at whether anyone is minding the drill.
 const tick = 500ms
@@ -25,21 +25,6 @@ pub Refusal is Shown {
     }
   }
 }
-
-// A number alone doesn't tell calls apart, since it may come up again if the counters are lost.
-data Call { number: Size, village: Name, made_at: Moment }
-
-fn Call.new(village: Name, roster: Roster) -> Call {
-  Call { number: roster.call, village, made_at: roster.called_at }
-}
-
-type Standing =
-  | waiting
-  | called(posting: Posting, answer_within: Duration)
-  | assigned(Posting)
-  | missed_call
-  | left
-  | left_unsure  // of whether a team was published first
 
 type Volunteer {
   top: Path,
@@ -104,7 +89,7 @@ pub fn serve(top: Path, name: Name, skills: Skills, accepts_any: Bool) -> u8 {
   claim never uses Console except [screen.send, Screen.close]
 
   var volunteer = check_in(top, name, skills, accepts_any)
-  volunteer.say("{name} is checked in at place {volunteer.place}, and waiting for a team.")
+  volunteer.say(news.checked_in(name, volunteer.place))
   loop {
     invariant volunteer.name == name and volunteer.accepts_any == accepts_any
     invariant if volunteer.accepted_call is some(call) { has_said_yes(call) }
@@ -129,14 +114,6 @@ fn Volunteer.is_done(self) -> Bool { @standing.exit_code() is not none }
 
 // This drops the card, which mustn't stay locked while the last lines wait for a paused terminal.
 fn Volunteer.into_screen(take self) -> Screen { take @screen }
-
-fn Standing.exit_code(self) -> u8? {
-  match self {
-    :assigned(_) => 0
-    :missed_call | :left | :left_unsure => 3
-    :waiting | :called(_, _) => none
-  }
-}
 
 fn check_in(top: Path, name: Name, skills: Skills, accepts_any: Bool) -> Volunteer {
   claim if fails Refusal.is_assigned(_, _, _) { desk.is_secure(:teams) }
@@ -175,8 +152,8 @@ fn Volunteer.hear(edit self, answer: Answer) {
   claim before Volunteer.leave(_) { answer == :leave }
 
   match answer {
-    :accept(number) => if @accept(number) is none { @remind() }
-    :unclear => @remind()
+    :accept(number) => if @accept(number) is none { @say(news.reminder(@standing)) }
+    :unclear => @say(news.reminder(@standing))
     :leave => @leave()
     :correct(skills) => {
       @is_correcting = true
@@ -185,7 +162,7 @@ fn Volunteer.hear(edit self, answer: Answer) {
       if @has_business { @attend() }
       if not @is_done() { @correct(skills) }
     }
-    :bad_skills => @say(`Type "skills" and all of your skills, as in: skills medic "first aid"`)
+    :bad_skills => @say(news.how_to_correct)
   }
 }
 
@@ -199,16 +176,6 @@ fn Volunteer.accept(edit self, number: Size) -> Call? {
   @accepted_call = call
   @has_business = true
   call
-}
-
-fn Volunteer.remind(edit self) {
-  @say(
-    if @standing.call() is some(call) {
-      "Type \"yes {call.number}\" to accept, or \"no\" to check out."
-    } else {
-      "There's no call to answer yet. Type \"no\" to check out."
-    }
-  )
 }
 
 fn Volunteer.correct(edit self, skills: Skills) {
@@ -228,7 +195,7 @@ fn Volunteer.correct(edit self, skills: Skills) {
 
   if is_saved {
     @is_correcting = false
-    @say("Your skills are now {skills.join(", ")}. You still have place {@place}.")
+    @say(news.corrected(skills, @place))
   }
 
   // Any news is shown before the next line is heard, since that may be the answer to it.
@@ -466,13 +433,6 @@ fn Volunteer.standing_on(self, board: Board) -> Standing {
   :called(posting, board.request_of(posting.village).answer_within_ms)
 }
 
-fn Standing.call(self) -> Call? {
-  match self {
-    :called(posting, _) | :assigned(posting) => Call(posting.village, posting.roster)
-    :waiting | :missed_call | :left | :left_unsure => none
-  }
-}
-
 fn Volunteer.say(edit self, line: Str) {
   @screen.add(line)
   @show()
@@ -480,7 +440,7 @@ fn Volunteer.say(edit self, line: Str) {
 
 fn Volunteer.tell(edit self, take standing: Standing) {
   if standing is :assigned(_) and (@is_correcting or @keyboard.finds_correction()) {
-    @screen.add("It's too late to change your skills.")
+    @screen.add(news.too_late_to_correct)
   }
 
   @add_news(standing)
@@ -489,7 +449,7 @@ fn Volunteer.tell(edit self, take standing: Standing) {
 
 fn Volunteer.add_news(edit self, take standing: Standing) {
   if standing.call() != @standing.call() { @told_at = Clock.monotonic() }
-  for line in news(@standing, standing, @place) { @screen.add(line) }
+  for line in news.of_change(@standing, standing, @place) { @screen.add(line) }
   @standing = standing
 }
 
@@ -513,41 +473,4 @@ fn Volunteer.show(edit self) {
   @shown_call = @standing.call()
   @keyboard.change_call(@shown_call?.number)
   if @standing is :called(_, _) { @card.touch() }
-}
-
-fn news(before: Standing, now: Standing, place: Size) -> List<Text> {
-  var lines = List<Text>()
-  is_same_call = before.call() == now.call()
-  if not is_same_call
-      and before.call() is some(call)
-      and now is not :missed_call | :left | :left_unsure {
-    lines.push("Call {call.number} fell through. You still have place {place}.")
-  }
-
-  match now {
-    :waiting => {}
-    :called(Posting { village, roster, seat }, time) => {
-      if not is_same_call {
-        lines.push("Call {roster.call}: {village} needs you as {seat.role}.")
-      }
-
-      if seat.has_accepted {
-        was_told = is_same_call and before is :called(earlier, _) and earlier.seat.has_accepted
-        if not was_told {
-          lines.push("You've accepted. Waiting for the rest of the team.")
-        }
-      } else if not is_same_call {
-        lines.push("Type \"yes {roster.call}\" within {time} to accept, or \"no\" to check out.")
-      }
-    }
-    :assigned(Posting { village, roster, seat }) =>
-      lines.push("Go to {village} as {seat.role}. Your team: {status.lineup(roster)}.")
-    :missed_call => lines.push("You didn't accept a call in time, so you're checked out.")
-    :left => lines.push("You're checked out.")
-    :left_unsure => lines.push(
-      "You have left. The drill is busy, so run status to see whether you were already on a team."
-    )
-  }
-
-  lines
 }
