@@ -8,12 +8,18 @@ import ./answers { Answer }
 // would only fill the memory, if the input is endless.
 const most_lines_ahead = 65536
 
+pub data Line {
+  answer: Answer,
+  position: Size,      // how many lines were read before it
+  may_be_early: Bool,  // it's from a script, which may answer a call that's still to be shown
+}
+
 pub type Keyboard {
   is_used: Bool,
   is_piped: Bool,
   lines: streams.LineReader,
-  unheard: Deque<Answer> = Deque(),
-  call: Size? = none,                // the one on the screen
+  unheard: Deque<Line> = Deque(),
+  pub readonly lines_read: Size = 0,
   last_look: MonotonicTime? = none,  // none until the first wait
   has_ended: Bool = false,
 }
@@ -24,14 +30,14 @@ pub fn Keyboard.new(is_used: Bool) -> Keyboard {
   Keyboard { is_used, is_piped, lines: streams.LineReader.new(system.no_limit) }
 }
 
-pub fn Keyboard.next(edit self) -> Answer? { @unheard.pop_front() }
+pub fn Keyboard.next(edit self) -> Line? { @unheard.pop_front() }
 
 // Returns when there may be an answer, and loses nothing if it's canceled. Once the input has ended
 // the volunteer can't answer any call, so that counts as leaving.
 pub fn Keyboard.wait(edit self) {
   if @unheard.is_empty() {
     if not @is_used { _ = tasks.sleep(forever) } else if not @has_ended { _ = @read() }
-    if @has_ended { @unheard.push_back(:leave) }
+    if @has_ended { @add(:leave) }
   }
 
   @last_look = Clock.monotonic()
@@ -54,21 +60,12 @@ pub fn Keyboard.finds_leaving(edit self) -> Bool {
 
   @last_look = now
   @catch_up()
-  @has_ended or @unheard.has(:leave)
+  @has_ended or @unheard.any(line => line.answer is :leave)
 }
 
 pub fn Keyboard.finds_correction(edit self) -> Bool {
   @catch_up()
-  @unheard.any(answer => answer is :correct(_))
-}
-
-// The screen now shows another call, or none. The next may have the same number as the last, so
-// this drops any yes to that one that's still to be heard.
-pub fn Keyboard.change_call(edit self, call: Size?) {
-  last = replace(edit @call, call) else return
-  for at in 0..@unheard.size {
-    if @unheard[at] == :accept(last) { @unheard.set(at, :unclear) }
-  }
+  @unheard.any(line => line.answer is :correct(_))
 }
 
 // Returns false if nothing came.
@@ -82,15 +79,18 @@ fn Keyboard.read(edit self) -> Bool {
     }
   }
 
-  // A yes is for the call on the screen. But a script may send one along with a correction, for the
-  // call that that brings.
+  // A script may send a yes along with a correction, for the call that that brings.
   var may_be_early = false
   while (@lines.next_from_buffer(edit typed, false) catch _ { panic("lines have no limit") }) {
     answer = answers.parse(@lines.line())
     if answer is :correct(_) { may_be_early = @is_piped }
-    is_void = answer is :accept(call) and call != @call and not may_be_early
-    @unheard.push_back(if is_void { :unclear } else { answer })
+    @add(answer, may_be_early)
   }
 
   true
+}
+
+fn Keyboard.add(edit self, take answer: Answer, may_be_early: Bool = false) {
+  @unheard.push_back(Line { answer, position: @lines_read, may_be_early })
+  @lines_read += 1
 }

@@ -2,13 +2,13 @@
 import io
 import system
 import tasks
-import ./answers { Answer }
 import ./bell { Bell }
 import ./board { Board, Posting, is_acceptance, may_call, may_correct, posting_in }
 import ./desk { Desk, HeldCard }
-import ./keyboard { Keyboard }
+import ./keyboard { Keyboard, Line }
 import ./names { Name }
 import ./news { Call, Standing }
+import ./prompt { Prompt }
 import ./records { Card, Roster, Seat, Skills }
 import ./screen { Screen }
 
@@ -37,7 +37,7 @@ type Volunteer {
   accepts_any: Bool,
   accepted_call: Call? = none,    // the last one that the volunteer said yes to
   standing: Standing = :waiting,  // as the volunteer was last told
-  shown_call: Call? = none,       // its call, once the terminal has taken that news
+  prompt: Prompt = Prompt(),      // its call, once the terminal has taken that news
   told_at: MonotonicTime,         // when the call last changed
   has_business: Bool = true,      // a turn is needed, whether or not the card has been rung
   has_left: Bool = false,         // the card has been given up
@@ -48,16 +48,17 @@ type Volunteer {
   trouble: Text? = none,          // what was last reported, while turns are failing
 }
 
-// A yes with this call's number was heard, when this very call was the last to have been shown.
+// A yes with this call's number was heard, and the prompt counted that line for this very call.
 spec fn has_said_yes(call: Call) -> Bool {
-  (any Keyboard.next(_) returned answer { answer == :accept(call.number) })
-    and any Volunteer.accept(_, number) returned accepted {
-      number == call.number and accepted == call
-    }
+  any Prompt.call_accepted_by(_, line, _) returned accepted {
+    accepted == call
+      and line.answer == :accept(call.number)
+      and any Keyboard.next(_) returned heard { heard == line }
+  }
 }
 
 spec fn has_typed(skills: Skills) -> Bool {
-  any Keyboard.next(_) returned answer { answer == :correct(skills) }
+  any Keyboard.next(_) returned heard { heard?.answer == :correct(skills) }
 }
 
 // Returns the exit code: 0 on a team, and 3 if checked out without one. If it's canceled, as by
@@ -96,11 +97,16 @@ pub fn serve(top: Path, name: Name, skills: Skills, accepts_any: Bool) -> u8 {
 
     volunteer.attend()
     if not volunteer.is_done() { volunteer.wait() }
-    while not volunteer.is_done() and volunteer.next_answer() is some(answer) {
+    while not volunteer.is_done() {
       invariant volunteer.name == name and volunteer.accepts_any == accepts_any
       invariant if volunteer.accepted_call is some(call) { has_said_yes(call) }
 
-      volunteer.hear(answer)
+      if volunteer.has_left or tasks.is_canceled() {
+        volunteer.leave()
+      } else {
+        line = volunteer.keyboard.next() else break
+        volunteer.hear(line)
+      }
     }
 
     if volunteer.standing.exit_code() is some(code) {
@@ -144,15 +150,11 @@ fn Volunteer.wait(edit self) {
   @show()
 }
 
-fn Volunteer.next_answer(edit self) -> Answer? {
-  if @has_left or tasks.is_canceled() { :leave } else { @keyboard.next() }
-}
+fn Volunteer.hear(edit self, line: Line) {
+  claim before Volunteer.leave(_) { line.answer == :leave }
 
-fn Volunteer.hear(edit self, answer: Answer) {
-  claim before Volunteer.leave(_) { answer == :leave }
-
-  match answer {
-    :accept(number) => if @accept(number) is none { @say(news.reminder(@standing)) }
+  match line.answer {
+    :accept(_) => @accept(line)
     :unclear => @say(news.reminder(@standing))
     :leave => @leave()
     :correct(skills) => {
@@ -166,16 +168,14 @@ fn Volunteer.hear(edit self, answer: Answer) {
   }
 }
 
-// Returns the call that the yes counts for. The next turn saves it.
-fn Volunteer.accept(edit self, number: Size) -> Call? {
-  claim if result is some(call) { call == old @shown_call and call.number == number }
-
-  call = try @shown_call
-  if call.number != number or call != @standing.call() { return none }
-
-  @accepted_call = call
-  @has_business = true
-  call
+// The next turn saves a yes that counts.
+fn Volunteer.accept(edit self, yes: Line) {
+  if @prompt.call_accepted_by(yes, open: @standing.call()) is some(call) {
+    @accepted_call = call
+    @has_business = true
+  } else {
+    @say(news.reminder(@standing))
+  }
 }
 
 fn Volunteer.correct(edit self, skills: Skills) {
@@ -456,7 +456,7 @@ fn Volunteer.add_news(edit self, take standing: Standing) {
 // Shows what the terminal will take. A new call can be answered, and its time begins, only once it
 // has appeared. One that's held back for that whole time is missed.
 fn Volunteer.show(edit self) {
-  if @standing.call() == @shown_call {
+  if @standing.call() == @prompt.call {
     _ = @screen.flush()
     return
   }
@@ -470,7 +470,6 @@ fn Volunteer.show(edit self) {
   @keyboard.catch_up()
   if not @screen.flush() { return }
 
-  @shown_call = @standing.call()
-  @keyboard.change_call(@shown_call?.number)
+  @prompt.change(@standing.call(), @keyboard.lines_read)
   if @standing is :called(_, _) { @card.touch() }
 }
