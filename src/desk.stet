@@ -94,7 +94,8 @@ pub fn Queue.join(top: Path) -> Queue { Queue { top, joined: Clock.monotonic() }
 
 // Everyone who's checked in may be queueing at once, and each try takes CPU from whoever has the
 // turn. So pauses grow with the wait, as far as the crowd calls for. A small drill's stay short, to
-// catch the gaps between readers, and all are well within the shortest time to answer.
+// catch the gaps between readers, and all are well within the shortest time to answer. The longest
+// also delays the look for someone who has left (`look_interval` in keyboard.stet).
 pub fn Queue.pause(edit self) {
   crowd = @crowd else io.list_names(drawer_path(@top, :cards)).size
   @crowd = crowd

@@ -6,6 +6,10 @@ import tasks
 // replies.
 const most_unsent_bytes = 65536
 
+// A write waits until the terminal takes it, so one that isn't done in this time is taken to mean
+// that it's paused. A wrong guess loses nothing, since the rest is sent at the next wait.
+const pause_time = 5ms
+
 pub type Screen { unsent: List<u8> }
 
 pub fn Screen.new() -> Screen { Screen { unsent: [] } }
@@ -26,7 +30,7 @@ pub fn Screen.warn(edit self, line: LogLine) {
 pub fn Screen.flush(edit self) -> Bool {
   if @unsent.is_empty() { return true }
 
-  patience = if @unsent.size > most_unsent_bytes { forever } else { 5ms }
+  patience = if @unsent.size > most_unsent_bytes { forever } else { pause_time }
   @advance(tasks.race(() => send(@unsent), () => tasks.sleep(patience)).0)
   @unsent.is_empty()
 }

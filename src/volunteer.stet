@@ -283,9 +283,13 @@ fn Volunteer.last_turn(self) -> Standing {
 // Someone may leave while their process is busy. This is called all through each wait, and before
 // the desk is handed on, so that their card is gone before a later yes can be saved.
 fn Volunteer.notice_leaving(edit self) {
-  if tasks.is_canceled() or (@keyboard.finds_leaving() and @awaits_others()) {
-    @give_up_card() catch _ {}  // `leave` comes next, and tries again.
+  if not tasks.is_canceled() {
+    if not @keyboard.is_look_due() { return }
+    @keyboard.look_ahead()
+    if not @keyboard.has_leaving() or not @awaits_others() { return }
   }
+
+  @give_up_card() catch _ {}  // `leave` comes next, and tries again.
 }
 
 // Whether another member's yes may be still to come. If not, this volunteer's own would be the
@@ -439,8 +443,9 @@ fn Volunteer.say(edit self, line: Str) {
 }
 
 fn Volunteer.tell(edit self, take standing: Standing) {
-  if standing is :assigned(_) and (@is_correcting or @keyboard.finds_correction()) {
-    @screen.add(news.too_late_to_correct)
+  if standing is :assigned(_) {
+    if not @is_correcting { @keyboard.catch_up() }
+    if @is_correcting or @keyboard.has_correction() { @screen.add(news.too_late_to_correct) }
   }
 
   @add_news(standing)
