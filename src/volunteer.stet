@@ -1,10 +1,10 @@
 // One check-in: a process that holds its card and waits, until it's on a team or checked out.
 import io
-import system
 import tasks
 import ./bell { Bell }
 import ./board { Board, Posting, is_acceptance, may_call, may_correct, posting_in }
 import ./desk { Desk, HeldCard }
+import ./dialog { Dialog }
 import ./keyboard { Keyboard, Line }
 import ./names { Name }
 import ./news { Call, Standing }
@@ -32,20 +32,14 @@ type Volunteer {
   place: Size,
   card: HeldCard,
   bell: Bell,
-  keyboard: Keyboard,
-  screen: Screen = Screen(),
+  dialog: Dialog,
   accepts_any: Bool,
-  accepted_call: Call? = none,    // the last one that the volunteer said yes to
-  standing: Standing = :waiting,  // as the volunteer was last told
-  prompt: Prompt = Prompt(),      // its call, once the terminal has taken that news
-  told_at: MonotonicTime,         // when the call last changed
-  has_business: Bool = true,      // a turn is needed, whether or not the card has been rung
-  has_left: Bool = false,         // the card has been given up
-  is_correcting: Bool = false,    // a `skills` line was heard, and has had no reply
-  rings: Int? = none,             // at the end of the last turn
-  next_look: MonotonicTime,       // at the desk's stamp
-  stamp: List<u8> = [],           // at the last look
-  trouble: Text? = none,          // what was last reported, while turns are failing
+  accepted_call: Call? = none,  // the last one that the volunteer said yes to
+  has_business: Bool = true,    // a turn is needed, whether or not the card has been rung
+  has_left: Bool = false,       // the card has been given up
+  rings: Int? = none,           // at the end of the last turn
+  next_look: MonotonicTime,     // at the desk's stamp
+  stamp: List<u8> = [],         // at the last look
 }
 
 // A yes with this call's number was heard, and the prompt counted that line for this very call.
@@ -82,7 +76,7 @@ pub fn serve(top: Path, name: Name, skills: Skills, accepts_any: Bool) -> u8 {
   }
 
   // Nobody is told of a team that a power cut could take back.
-  claim before Volunteer.add_news(_, standing) {
+  claim before Dialog.add_news(_, standing) {
     if standing is :assigned(_) { desk.is_secure(:teams) }
   }
 
@@ -95,7 +89,7 @@ pub fn serve(top: Path, name: Name, skills: Skills, accepts_any: Bool) -> u8 {
     invariant volunteer.name == name and volunteer.accepts_any == accepts_any
     invariant if volunteer.accepted_call is some(call) { has_said_yes(call) }
 
-    volunteer.attend()
+    volunteer.attend_to_desk()
     if not volunteer.is_done() { volunteer.wait() }
     while not volunteer.is_done() {
       invariant volunteer.name == name and volunteer.accepts_any == accepts_any
@@ -104,22 +98,22 @@ pub fn serve(top: Path, name: Name, skills: Skills, accepts_any: Bool) -> u8 {
       if volunteer.has_left or tasks.is_canceled() {
         volunteer.leave()
       } else {
-        line = volunteer.keyboard.next() else break
+        line = volunteer.dialog.keyboard.next() else break
         volunteer.hear(line)
       }
     }
 
-    if volunteer.standing.exit_code() is some(code) {
-      volunteer.into_screen().close()
+    if volunteer.dialog.standing.exit_code() is some(code) {
+      volunteer.into_dialog().close()
       return code
     }
   }
 }
 
-fn Volunteer.is_done(self) -> Bool { @standing.exit_code() is not none }
+fn Volunteer.is_done(self) -> Bool { @dialog.standing.exit_code() is not none }
 
 // This drops the card, which mustn't stay locked while the last lines wait for a paused terminal.
-fn Volunteer.into_screen(take self) -> Screen { take @screen }
+fn Volunteer.into_dialog(take self) -> Dialog { take @dialog }
 
 fn check_in(top: Path, name: Name, skills: Skills, accepts_any: Bool) -> Volunteer {
   claim if fails Refusal.is_assigned(_, _, _) { desk.is_secure(:teams) }
@@ -136,18 +130,13 @@ fn check_in(top: Path, name: Name, skills: Skills, accepts_any: Bool) -> Volunte
   place = board.counters.place + 1
   card = turn.add_card(name, Card { place, skills: Set.of(skills).keys() })
   bell = Bell.on(card.path)
-  keyboard = Keyboard.new(is_used: not accepts_any)
-  now = Clock.monotonic()
-  Volunteer { top, name, place, card, bell, keyboard, accepts_any, told_at: now, next_look: now }
+  dialog = Dialog(place, Keyboard(is_used: not accepts_any))
+  Volunteer { top, name, place, card, bell, dialog, accepts_any, next_look: Clock.monotonic() }
 }
 
 fn Volunteer.wait(edit self) {
-  (_, _, sent) = tasks.limit_waits(
-    tick,
-    () => tasks.race(() => @keyboard.wait(), () => @bell.wait(), () => @screen.wait()),
-  )
-  @screen.advance(sent)
-  @show()
+  @dialog.wait(@bell, tick)
+  @attend_to_terminal()
 }
 
 fn Volunteer.hear(edit self, line: Line) {
@@ -155,13 +144,13 @@ fn Volunteer.hear(edit self, line: Line) {
 
   match line.answer {
     :accept(_) => @accept(line)
-    :unclear => @say(news.reminder(@standing))
+    :unclear => @say(news.reminder(@dialog.standing))
     :leave => @leave()
     :correct(skills) => {
-      @is_correcting = true
+      @dialog.begin_correction()
 
       // A yes that was typed first may complete the team, so it mustn't be overtaken.
-      if @has_business { @attend() }
+      if @has_business { @attend_to_desk() }
       if not @is_done() { @correct(skills) }
     }
     :bad_skills => @say(news.how_to_correct)
@@ -170,11 +159,11 @@ fn Volunteer.hear(edit self, line: Line) {
 
 // The next turn saves a yes that counts.
 fn Volunteer.accept(edit self, yes: Line) {
-  if @prompt.call_accepted_by(yes, open: @standing.call()) is some(call) {
+  if @dialog.call_accepted_by(yes) is some(call) {
     @accepted_call = call
     @has_business = true
   } else {
-    @say(news.reminder(@standing))
+    @say(news.reminder(@dialog.standing))
   }
 }
 
@@ -183,24 +172,18 @@ fn Volunteer.correct(edit self, skills: Skills) {
     turn = @queue_for_turn() else return
     @during(turn, (edit volunteer, held) => volunteer.save_skills(held, skills))
   } catch e {
-    if not tasks.is_canceled() {
-      @is_correcting = false
-      @screen.warn(
-        "muster: your new skills couldn't be saved, so you're still checked in with the old ones: {e}"
-      )
-    }
-
+    if not tasks.is_canceled() { @dialog.report_failed_correction("{e}") }
     return
   }
 
   if is_saved {
-    @is_correcting = false
-    @say(news.corrected(skills, @place))
+    @dialog.confirm_correction(skills)
+    @attend_to_terminal()
   }
 
   // Any news is shown before the next line is heard, since that may be the answer to it.
   @has_business = true
-  @attend()
+  @attend_to_desk()
 }
 
 // Returns false if it's too late, because the volunteer is on a team or has missed a call.
@@ -284,9 +267,9 @@ fn Volunteer.last_turn(self) -> Standing {
 // the desk is handed on, so that their card is gone before a later yes can be saved.
 fn Volunteer.notice_leaving(edit self) {
   if not tasks.is_canceled() {
-    if not @keyboard.is_look_due() { return }
-    @keyboard.look_ahead()
-    if not @keyboard.has_leaving() or not @awaits_others() { return }
+    if not @dialog.keyboard.is_look_due() { return }
+    @dialog.keyboard.look_ahead()
+    if not @dialog.keyboard.has_leaving() or not @awaits_others() { return }
   }
 
   @give_up_card() catch _ {}  // `leave` comes next, and tries again.
@@ -295,14 +278,14 @@ fn Volunteer.notice_leaving(edit self) {
 // Whether another member's yes may be still to come. If not, this volunteer's own would be the
 // last, and what they typed can be taken in order.
 fn Volunteer.awaits_others(self) -> Bool {
-  call = @standing.call() else return false
+  call = @dialog.standing.call() else return false
   found = desk.read_call(@top, call.village) catch _ { return true }
   found is some(roster) and roster.seats.any(seat => seat.name != @name and not seat.has_accepted)
 }
 
 // Takes a turn if there's a reason to, and tells the volunteer what has changed. A full disk or a
 // damaged file doesn't end the check-in, which tries again later.
-fn Volunteer.attend(edit self) {
+fn Volunteer.attend_to_desk(edit self) {
   standing = {
     turn = @turn_if_due() else return
     @during(turn, (edit volunteer, held) => volunteer.use_turn(held))
@@ -312,19 +295,16 @@ fn Volunteer.attend(edit self) {
     return
   }
 
-  @trouble = none
+  @dialog.clear_trouble()
   @tell(standing)
 }
 
 fn Volunteer.wait_out(edit self, trouble: Str) {
-  if replace(edit @trouble, copy trouble) != trouble {
-    reason = system.unquoted_line(trouble)
-    @screen.warn("muster: you keep your place, but teams can't be assembled just now: {reason}")
-  }
+  @dialog.report_trouble(trouble)
 
   // A turn that fails may have rung this card, so without a pause it would be retried at once. An
   // answer ends the pause, since its time may be running out.
-  tasks.limit_waits(tick, () => @keyboard.wait())
+  tasks.limit_waits(tick, () => @dialog.keyboard.wait())
   if @has_business { @card.touch() }
 
   // The team may have been published before the trouble began. If even reading fails, the next try
@@ -355,7 +335,7 @@ fn Volunteer.queue_for_turn(edit self) -> Desk? {
   var queue = desk.Queue.join(@top)
   loop {
     @notice_leaving()
-    @show()
+    @attend_to_terminal()
     if @has_left or @is_done() { return none }
 
     @card.touch()
@@ -438,43 +418,20 @@ fn Volunteer.standing_on(self, board: Board) -> Standing {
 }
 
 fn Volunteer.say(edit self, line: Str) {
-  @screen.add(line)
-  @show()
+  @dialog.add_line(line)
+  @attend_to_terminal()
 }
 
 fn Volunteer.tell(edit self, take standing: Standing) {
-  if standing is :assigned(_) {
-    if not @is_correcting { @keyboard.catch_up() }
-    if @is_correcting or @keyboard.has_correction() { @screen.add(news.too_late_to_correct) }
-  }
-
-  @add_news(standing)
-  @show()
+  if standing is :assigned(_) { @dialog.turn_down_corrections() }
+  @dialog.add_news(standing)
+  @attend_to_terminal()
 }
 
-fn Volunteer.add_news(edit self, take standing: Standing) {
-  if standing.call() != @standing.call() { @told_at = Clock.monotonic() }
-  for line in news.of_change(@standing, standing, @place) { @screen.add(line) }
-  @standing = standing
-}
+// Gets the waiting lines out. A new call's time to answer begins only once it has appeared.
+fn Volunteer.attend_to_terminal(edit self) {
+  if not @dialog.is_prompt_behind() { return @dialog.flush() }
 
-// Shows what the terminal will take. A new call can be answered, and its time begins, only once it
-// has appeared. One that's held back for that whole time is missed.
-fn Volunteer.show(edit self) {
-  if @standing.call() == @prompt.call {
-    _ = @screen.flush()
-    return
-  }
-
-  if @standing is :called(posting, time)
-      and not posting.seat.has_accepted
-      and Clock.monotonic() - @told_at > time {
-    @add_news(:missed_call)
-  }
-
-  @keyboard.catch_up()
-  if not @screen.flush() { return }
-
-  @prompt.change(@standing.call(), @keyboard.lines_read)
-  if @standing is :called(_, _) { @card.touch() }
+  if @dialog.is_held_back_too_long() { @dialog.add_news(:missed_call) }
+  if @dialog.update_prompt() and @dialog.standing is :called(_, _) { @card.touch() }
 }
