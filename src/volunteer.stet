@@ -1,42 +1,26 @@
 // One check-in: a process that holds its card and waits, until it's on a team or checked out.
 import io
 import tasks
-import ./bell { Bell }
-import ./board { Board, Posting, is_acceptance, may_call, may_correct, posting_in }
+import ./board { Posting, is_acceptance, may_call, may_correct }
 import ./desk { Desk, HeldCard }
 import ./dialog { Dialog }
 import ./keyboard { Keyboard, Line }
 import ./names { Name }
 import ./news { Call, Standing }
+import ./presence { Presence }
 import ./prompt { Prompt }
-import ./records { Card, Roster, Seat, Skills }
+import ./records { Seat, Skills }
 import ./screen { Screen }
 
 // How often a waiting process looks at its card, and at whether anyone is minding the drill.
 const tick = 500ms
 
-pub type Refusal = is_checked_in(Name) | is_assigned(name: Name, village: Name, role: Name)
-
-pub Refusal is Shown {
-  fn text(self) -> LogLine {
-    match self {
-      :is_checked_in(name) => "{name} is already checked in at another terminal"
-      :is_assigned(name, village, role) => "{name} is already on the team for {village}, as {role}"
-    }
-  }
-}
-
 type Volunteer {
-  top: Path,
-  name: Name,
-  place: Size,
-  card: HeldCard,
-  bell: Bell,
+  presence: Presence,
   dialog: Dialog,
   accepts_any: Bool,
   accepted_call: Call? = none,  // the last one that the volunteer said yes to
   has_business: Bool = true,    // a turn is needed, whether or not the card has been rung
-  has_left: Bool = false,       // the card has been given up
   rings: Int? = none,           // at the end of the last turn
   next_look: MonotonicTime,     // at the desk's stamp
   stamp: List<u8> = [],         // at the last look
@@ -83,19 +67,25 @@ pub fn serve(top: Path, name: Name, skills: Skills, accepts_any: Bool) -> u8 {
   // A print would stop the whole process for as long as its terminal was paused.
   claim never uses Console except [screen.send, Screen.close]
 
-  var volunteer = check_in(top, name, skills, accepts_any)
-  volunteer.say(news.checked_in(name, volunteer.place))
+  // Each touch of the card meets one of these two needs.
+  claim never uses HeldCard.touch except [
+    Presence.restart_time_to_answer,
+    Presence.hold_off_deadline,
+  ]
+
+  var volunteer = Volunteer(presence.check_in(top, name, skills), accepts_any)
+  volunteer.say(news.checked_in(name, volunteer.presence.place))
   loop {
-    invariant volunteer.name == name and volunteer.accepts_any == accepts_any
+    invariant volunteer.presence.name == name and volunteer.accepts_any == accepts_any
     invariant if volunteer.accepted_call is some(call) { has_said_yes(call) }
 
     volunteer.attend_to_desk()
     if not volunteer.is_done() { volunteer.wait() }
     while not volunteer.is_done() {
-      invariant volunteer.name == name and volunteer.accepts_any == accepts_any
+      invariant volunteer.presence.name == name and volunteer.accepts_any == accepts_any
       invariant if volunteer.accepted_call is some(call) { has_said_yes(call) }
 
-      if volunteer.has_left or tasks.is_canceled() {
+      if volunteer.presence.has_left or tasks.is_canceled() {
         volunteer.leave()
       } else {
         line = volunteer.dialog.keyboard.next() else break
@@ -110,32 +100,18 @@ pub fn serve(top: Path, name: Name, skills: Skills, accepts_any: Bool) -> u8 {
   }
 }
 
+fn Volunteer.new(take checked_in: Presence, accepts_any: Bool) -> Volunteer {
+  dialog = Dialog(checked_in.place, Keyboard(is_used: not accepts_any))
+  Volunteer { presence: checked_in, dialog, accepts_any, next_look: Clock.monotonic() }
+}
+
 fn Volunteer.is_done(self) -> Bool { @dialog.standing.exit_code() is not none }
 
 // This drops the card, which mustn't stay locked while the last lines wait for a paused terminal.
 fn Volunteer.into_dialog(take self) -> Dialog { take @dialog }
 
-fn check_in(top: Path, name: Name, skills: Skills, accepts_any: Bool) -> Volunteer {
-  claim if fails Refusal.is_assigned(_, _, _) { desk.is_secure(:teams) }
-
-  turn = desk.take_turn(top)
-  board = turn.settle()
-  if posting_in(board.teams, name) is some(posting) {
-    turn.secure(:teams)
-    fail Refusal.is_assigned(name, posting.village, posting.seat.role)
-  }
-
-  if board.cards.has(name) { fail Refusal.is_checked_in(name) }
-
-  place = board.counters.place + 1
-  card = turn.add_card(name, Card { place, skills: Set.of(skills).keys() })
-  bell = Bell.on(card.path)
-  dialog = Dialog(place, Keyboard(is_used: not accepts_any))
-  Volunteer { top, name, place, card, bell, dialog, accepts_any, next_look: Clock.monotonic() }
-}
-
 fn Volunteer.wait(edit self) {
-  @dialog.wait(@bell, tick)
+  @dialog.wait(@presence.bell, tick)
   @attend_to_terminal()
 }
 
@@ -170,7 +146,7 @@ fn Volunteer.accept(edit self, yes: Line) {
 fn Volunteer.correct(edit self, skills: Skills) {
   is_saved = {
     turn = @queue_for_turn() else return
-    @during(turn, (edit volunteer, held) => volunteer.save_skills(held, skills))
+    @during(turn, (edit volunteer, held) => volunteer.presence.save_skills(held, skills))
   } catch e {
     if not tasks.is_canceled() { @dialog.report_failed_correction("{e}") }
     return
@@ -186,54 +162,12 @@ fn Volunteer.correct(edit self, skills: Skills) {
   @attend_to_desk()
 }
 
-// Returns false if it's too late, because the volunteer is on a team or has missed a call.
-fn Volunteer.save_skills(edit self, turn: Desk, skills: Skills) -> Bool {
-  // So the reply is right about which skills stand.
-  claim (succeeds and result) == Desk.replace_card returned _
-  claim before Desk.replace_card(_, owner, card) {
-    owner == old @name
-      and card.skills == skills
-      and last Desk.load returned seen
-      and may_correct(seen, owner, card)
-  }
-
-  // No call can be shown or answered during this turn. So the card is touched before anyone looks
-  // for late members, whether that's this process or the next to get the desk.
-  {
-    if not @is_in_line(turn.load()) { return false }
-    @card = turn.replace_card(@name, Card { place: @place, skills })
-  } catch e {
-    @card.touch()
-    fail e
-  }
-
-  @bell.follow(@card.path)
-  @card.touch()
-
-  // The correction stands even if these steps fail. The next turn tries again, and reports that.
-  _ = turn.settle() catch _ {}
-  @card.touch()
-  true
-}
-
-// The card that has this volunteer's name is their own, and they aren't on a team yet.
-fn Volunteer.is_in_line(self, board: Board) -> Bool {
-  @card.rings() is not none
-    and board.cards.get(@name)?.place == @place
-    and posting_in(board.teams, @name) is none
-}
-
 // The card goes first, since a turn may be long in coming, and another's yes could get in ahead.
 fn Volunteer.leave(edit self) {
   claim before desk.take_turn(_, _) { io.File.unlock returned _ }
 
-  @give_up_card()
+  @presence.give_up_card()
   @tell(@wait_for_last_turn())
-}
-
-fn Volunteer.give_up_card(edit self) {
-  @has_left = true
-  as_cleanup(() => @card.release())
 }
 
 // After a signal, it waits for only five seconds more.
@@ -253,8 +187,8 @@ fn Volunteer.wait_for_last_turn(self) -> Standing {
 
 // It's too late to leave once the team is published, and then the volunteer has to be told so.
 fn Volunteer.last_turn(self) -> Standing {
-  turn = desk.take_turn(@top)
-  if @assignment_on(turn.load()) is some(posting) {
+  turn = desk.take_turn(@presence.top)
+  if @presence.assignment_on(turn.load()) is some(posting) {
     turn.secure(:teams)
     return :assigned(posting)
   }
@@ -272,15 +206,16 @@ fn Volunteer.notice_leaving(edit self) {
     if not @dialog.keyboard.has_leaving() or not @awaits_others() { return }
   }
 
-  @give_up_card() catch _ {}  // `leave` comes next, and tries again.
+  @presence.give_up_card() catch _ {}  // `leave` comes next, and tries again.
 }
 
 // Whether another member's yes may be still to come. If not, this volunteer's own would be the
 // last, and what they typed can be taken in order.
 fn Volunteer.awaits_others(self) -> Bool {
   call = @dialog.standing.call() else return false
-  found = desk.read_call(@top, call.village) catch _ { return true }
-  found is some(roster) and roster.seats.any(seat => seat.name != @name and not seat.has_accepted)
+  found = desk.read_call(@presence.top, call.village) catch _ { return true }
+  found is some(roster)
+    and roster.seats.any(seat => seat.name != @presence.name and not seat.has_accepted)
 }
 
 // Takes a turn if there's a reason to, and tells the volunteer what has changed. A full disk or a
@@ -305,41 +240,41 @@ fn Volunteer.wait_out(edit self, trouble: Str) {
   // A turn that fails may have rung this card, so without a pause it would be retried at once. An
   // answer ends the pause, since its time may be running out.
   tasks.limit_waits(tick, () => @dialog.keyboard.wait())
-  if @has_business { @card.touch() }
+  if @has_business { @presence.hold_off_deadline() }
 
   // The team may have been published before the trouble began. If even reading fails, the next try
   // will report it.
-  board = desk.inspect(@top, 0s) catch _ { return }
-  if @assignment_on(board) is some(posting) { @tell(:assigned(posting)) }
+  board = desk.inspect(@presence.top, 0s) catch _ { return }
+  if @presence.assignment_on(board) is some(posting) { @tell(:assigned(posting)) }
 }
 
 // Nobody is told when a process is killed or a call's time runs out. So if a whole tick has passed
 // in which no process settled the drill, this one does. However many are waiting, about one of
 // them looks in each tick.
 fn Volunteer.turn_if_due(edit self) -> Desk? {
-  if @card.rings() != @rings { @has_business = true }
+  if @presence.rings() != @rings { @has_business = true }
   if @has_business { return @queue_for_turn() }
 
   now = Clock.monotonic()
   if now < @next_look { return none }
   @next_look = now + tick
 
-  stamp = desk.read_stamp(@top)
+  stamp = desk.read_stamp(@presence.top)
   if replace(edit @stamp, stamp) != stamp { return none }
-  desk.try_turn(@top)
+  desk.try_turn(@presence.top)
 }
 
 // There may be a call to show or a yes to save, so the volunteer's time mustn't run out meanwhile.
 // Returns none if the check-in ends first.
 fn Volunteer.queue_for_turn(edit self) -> Desk? {
-  var queue = desk.Queue.join(@top)
+  var queue = desk.Queue.join(@presence.top)
   loop {
     @notice_leaving()
     @attend_to_terminal()
-    if @has_left or @is_done() { return none }
+    if @presence.has_left or @is_done() { return none }
 
-    @card.touch()
-    if desk.try_turn(@top) is some(turn) { return turn }
+    @presence.hold_off_deadline()
+    if desk.try_turn(@presence.top) is some(turn) { return turn }
     queue.pause()
   }
 }
@@ -362,10 +297,10 @@ inline fn Volunteer.during<R: Owned, E>(
 fn Volunteer.use_turn(edit self, turn: Desk) -> Standing {
   // A process accepts only for its own volunteer, and only a call that they agreed to.
   claim before records.Roster.accepted_by(roster, name) {
-    name == old @name and (old @accepts_any or (old @accepted_call)?.number == roster.call)
+    name == old @presence.name and (old @accepts_any or (old @accepted_call)?.number == roster.call)
   }
 
-  var standing = @standing_on(turn.settle())
+  var standing = @presence.standing_on(turn.settle())
   while standing is :called(posting, time)
       and not posting.seat.has_accepted
       and @agrees_to(posting) {
@@ -373,7 +308,7 @@ fn Volunteer.use_turn(edit self, turn: Desk) -> Standing {
       last Desk.load returned seen and seen.calls.get(held.village) == held.roster
     }
 
-    roster = posting.roster.accepted_by(@name)
+    roster = posting.roster.accepted_by(@presence.name)
     turn.save_call(posting.village, roster)
 
     // Only the last yes makes a step due, and reading a big drill again would double the turn.
@@ -383,14 +318,14 @@ fn Volunteer.use_turn(edit self, turn: Desk) -> Standing {
       break
     }
 
-    standing = @standing_on(turn.settle())
+    standing = @presence.standing_on(turn.settle())
   }
 
   if standing is :assigned(_) { turn.secure(:teams) }
 
   // A call is shown as soon as this turn is over, however long it took.
-  rings = @card.rings()
-  if @has_business or rings != @rings { @card.touch() }
+  rings = @presence.rings()
+  if @has_business or rings != @rings { @presence.hold_off_deadline() }
   @rings = rings
   @has_business = false
   standing
@@ -398,23 +333,6 @@ fn Volunteer.use_turn(edit self, turn: Desk) -> Standing {
 
 fn Volunteer.agrees_to(self, posting: Posting) -> Bool {
   @accepts_any or @accepted_call == Call(posting.village, posting.roster)
-}
-
-fn Volunteer.assignment_on(self, board: Board) -> Posting? {
-  posting = try posting_in(board.teams, @name)
-  if posting.seat.place == @place { posting } else { none }
-}
-
-// The board has to be settled, so that each of its calls has a request and only current members.
-fn Volunteer.standing_on(self, board: Board) -> Standing {
-  claim if succeeds and result is :called(posting, _) {
-    board.calls.get(posting.village) == posting.roster
-  }
-
-  if @assignment_on(board) is some(posting) { return :assigned(posting) }
-  if @card.rings() is none { return :missed_call }
-  posting = posting_in(board.calls, @name) else return :waiting
-  :called(posting, board.request_of(posting.village).answer_within_ms)
 }
 
 fn Volunteer.say(edit self, line: Str) {
@@ -433,5 +351,7 @@ fn Volunteer.attend_to_terminal(edit self) {
   if not @dialog.is_prompt_behind() { return @dialog.flush() }
 
   if @dialog.is_held_back_too_long() { @dialog.add_news(:missed_call) }
-  if @dialog.update_prompt() and @dialog.standing is :called(_, _) { @card.touch() }
+  if @dialog.update_prompt() and @dialog.standing is :called(_, _) {
+    @presence.restart_time_to_answer()
+  }
 }

@@ -8,7 +8,7 @@ test "a correction that's slow to make a call doesn't leave its volunteer late f
     succeed("need teknaf medic --answer-within 1s")
     set_disk_fault(:slow(1s))
     main_host().run_function(() => {
-      var ann = check_in("drill", "ann", ["medik"], accepts_any: false)
+      var ann = check_in("drill", "ann", ["medik"])
       expect ann.save_skills(desk.take_turn("drill"), ["medic"])
       expect desk.take_turn("drill").settle().calls.has("teknaf")
     })
