@@ -7,6 +7,7 @@ import io
 import sockets
 import ./board
 import ./desk
+import ./leaving
 import ./names
 import ./records { Skills }
 import ./status
@@ -87,10 +88,7 @@ claim never uses io.create_new except [desk.Desk.add_card, desk.Desk.replace_car
 claim never uses io.File.add except [desk.Desk.add_card, desk.Desk.replace_card, desk.Desk.ring]
 claim never uses io.File.write_at except [desk.Desk.stamp]
 
-claim never uses io.File.unlock except [
-  volunteer.Volunteer.leave,
-  volunteer.Volunteer.notice_leaving,
-]
+claim never uses io.File.unlock except [leaving.leave, leaving.give_up_card_if_leaving]
 
 // A card is replaced only to correct it, and those two functions' own claims say with what.
 claim never uses io.rename except [desk.Desk.replace_card]

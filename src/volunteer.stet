@@ -1,10 +1,10 @@
 // One check-in: a process that holds its card and waits, until it's on a team or checked out.
-import io
 import tasks
 import ./board { Posting, is_acceptance, may_call, may_correct }
 import ./desk { Desk, HeldCard }
 import ./dialog { Dialog }
 import ./keyboard { Keyboard, Line }
+import ./leaving
 import ./names { Name }
 import ./news { Call, Standing }
 import ./presence { Presence }
@@ -85,7 +85,7 @@ pub fn serve(top: Path, name: Name, skills: Skills, accepts_any: Bool) -> u8 {
       invariant volunteer.presence.name == name and volunteer.accepts_any == accepts_any
       invariant if volunteer.accepted_call is some(call) { has_said_yes(call) }
 
-      if volunteer.presence.has_left or tasks.is_canceled() {
+      if leaving.has_begun(volunteer.presence) {
         volunteer.leave()
       } else {
         line = volunteer.dialog.keyboard.next() else break
@@ -146,7 +146,7 @@ fn Volunteer.accept(edit self, yes: Line) {
 fn Volunteer.correct(edit self, skills: Skills) {
   is_saved = {
     turn = @queue_for_turn() else return
-    @during(turn, (edit volunteer, held) => volunteer.presence.save_skills(held, skills))
+    @hold_desk(turn, (edit volunteer, held) => volunteer.presence.save_skills(held, skills))
   } catch e {
     if not tasks.is_canceled() { @dialog.report_failed_correction("{e}") }
     return
@@ -162,68 +162,14 @@ fn Volunteer.correct(edit self, skills: Skills) {
   @attend_to_desk()
 }
 
-// The card goes first, since a turn may be long in coming, and another's yes could get in ahead.
-fn Volunteer.leave(edit self) {
-  claim before desk.take_turn(_, _) { io.File.unlock returned _ }
-
-  @presence.give_up_card()
-  @tell(@wait_for_last_turn())
-}
-
-// After a signal, it waits for only five seconds more.
-fn Volunteer.wait_for_last_turn(self) -> Standing {
-  if not tasks.is_canceled() {
-    {
-      return @last_turn()
-    } catch e {
-      if not tasks.is_canceled() { fail e }
-    }
-  }
-
-  tasks.uncanceled(5s, () => @last_turn()) catch io.Error { reason: :busy | :canceled, .. } {
-    :left_unsure
-  }
-}
-
-// It's too late to leave once the team is published, and then the volunteer has to be told so.
-fn Volunteer.last_turn(self) -> Standing {
-  turn = desk.take_turn(@presence.top)
-  if @presence.assignment_on(turn.load()) is some(posting) {
-    turn.secure(:teams)
-    return :assigned(posting)
-  }
-
-  turn.finish()
-  :left
-}
-
-// Someone may leave while their process is busy. This is called all through each wait, and before
-// the desk is handed on, so that their card is gone before a later yes can be saved.
-fn Volunteer.notice_leaving(edit self) {
-  if not tasks.is_canceled() {
-    if not @dialog.keyboard.is_look_due() { return }
-    @dialog.keyboard.look_ahead()
-    if not @dialog.keyboard.has_leaving() or not @awaits_others() { return }
-  }
-
-  @presence.give_up_card() catch _ {}  // `leave` comes next, and tries again.
-}
-
-// Whether another member's yes may be still to come. If not, this volunteer's own would be the
-// last, and what they typed can be taken in order.
-fn Volunteer.awaits_others(self) -> Bool {
-  call = @dialog.standing.call() else return false
-  found = desk.read_call(@presence.top, call.village) catch _ { return true }
-  found is some(roster)
-    and roster.seats.any(seat => seat.name != @presence.name and not seat.has_accepted)
-}
+fn Volunteer.leave(edit self) { @tell(leaving.leave(edit @presence)) }
 
 // Takes a turn if there's a reason to, and tells the volunteer what has changed. A full disk or a
 // damaged file doesn't end the check-in, which tries again later.
 fn Volunteer.attend_to_desk(edit self) {
   standing = {
     turn = @turn_if_due() else return
-    @during(turn, (edit volunteer, held) => volunteer.use_turn(held))
+    @hold_desk(turn, (edit volunteer, held) => volunteer.use_turn(held))
   } catch e {
     if e is desk.Trouble(:no_drill(_)) { fail e }
     if not tasks.is_canceled() { @wait_out("{e}") }
@@ -269,7 +215,7 @@ fn Volunteer.turn_if_due(edit self) -> Desk? {
 fn Volunteer.queue_for_turn(edit self) -> Desk? {
   var queue = desk.Queue.join(@presence.top)
   loop {
-    @notice_leaving()
+    leaving.give_up_card_if_leaving(edit @presence, edit @dialog)
     @attend_to_terminal()
     if @presence.has_left or @is_done() { return none }
 
@@ -279,18 +225,19 @@ fn Volunteer.queue_for_turn(edit self) -> Desk? {
   }
 }
 
-// Holds the desk for just as long as the work takes, whether or not that fails.
-inline fn Volunteer.during<R: Owned, E>(
+// Holds the desk for just as long as the work takes, whether or not that fails. If the volunteer
+// has left meanwhile, their card goes before the desk does.
+inline fn Volunteer.hold_desk<R: Owned, E>(
   edit self,
   take turn: Desk,
   work: fn(edit Volunteer, Desk) -> R fails E,
 ) -> R {
   done = work(edit self, turn) catch e {
-    @notice_leaving()
+    leaving.give_up_card_if_leaving(edit @presence, edit @dialog)
     fail e
   }
 
-  @notice_leaving()
+  leaving.give_up_card_if_leaving(edit @presence, edit @dialog)
   done
 }
 
