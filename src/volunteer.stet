@@ -1,10 +1,14 @@
-// One check-in: a process that holds its card and waits, until it's on a team or checked out.
+// One check-in: a process that holds its card and waits, until it's on a team or checked out. It
+// attends by turns to the desk (turns.stet) and to the terminal, and hears each line that's typed.
+part turns
+
 import tasks
 import ./board { Posting, is_acceptance, may_call, may_correct }
 import ./desk { Desk, HeldCard }
 import ./dialog { Dialog }
 import ./keyboard { Keyboard, Line }
 import ./leaving
+import ./lookout { Lookout, tick }
 import ./names { Name }
 import ./news { Call, Standing }
 import ./presence { Presence }
@@ -12,18 +16,12 @@ import ./prompt { Prompt }
 import ./records { Seat, Skills }
 import ./screen { Screen }
 
-// How often a waiting process looks at its card, and at whether anyone is minding the drill.
-const tick = 500ms
-
 type Volunteer {
   presence: Presence,
   dialog: Dialog,
+  lookout: Lookout,
   accepts_any: Bool,
   accepted_call: Call? = none,  // the last one that the volunteer said yes to
-  has_business: Bool = true,    // a turn is needed, whether or not the card has been rung
-  rings: Int? = none,           // at the end of the last turn
-  next_look: MonotonicTime,     // at the desk's stamp
-  stamp: List<u8> = [],         // at the last look
 }
 
 // A yes with this call's number was heard, and the prompt counted that line for this very call.
@@ -102,7 +100,7 @@ pub fn serve(top: Path, name: Name, skills: Skills, accepts_any: Bool) -> u8 {
 
 fn Volunteer.new(take checked_in: Presence, accepts_any: Bool) -> Volunteer {
   dialog = Dialog(checked_in.place, Keyboard(is_used: not accepts_any))
-  Volunteer { presence: checked_in, dialog, accepts_any, next_look: Clock.monotonic() }
+  Volunteer { presence: checked_in, dialog, lookout: Lookout(), accepts_any }
 }
 
 fn Volunteer.is_done(self) -> Bool { @dialog.standing.exit_code() is not none }
@@ -126,7 +124,7 @@ fn Volunteer.hear(edit self, line: Line) {
       @dialog.begin_correction()
 
       // A yes that was typed first may complete the team, so it mustn't be overtaken.
-      if @has_business { @attend_to_desk() }
+      if @lookout.has_business { @attend_to_desk() }
       if not @is_done() { @correct(skills) }
     }
     :bad_skills => @say(news.how_to_correct)
@@ -137,7 +135,7 @@ fn Volunteer.hear(edit self, line: Line) {
 fn Volunteer.accept(edit self, yes: Line) {
   if @dialog.call_accepted_by(yes) is some(call) {
     @accepted_call = call
-    @has_business = true
+    @lookout.has_business = true
   } else {
     @say(news.reminder(@dialog.standing))
   }
@@ -158,129 +156,11 @@ fn Volunteer.correct(edit self, skills: Skills) {
   }
 
   // Any news is shown before the next line is heard, since that may be the answer to it.
-  @has_business = true
+  @lookout.has_business = true
   @attend_to_desk()
 }
 
 fn Volunteer.leave(edit self) { @tell(leaving.leave(edit @presence)) }
-
-// Takes a turn if there's a reason to, and tells the volunteer what has changed. A full disk or a
-// damaged file doesn't end the check-in, which tries again later.
-fn Volunteer.attend_to_desk(edit self) {
-  standing = {
-    turn = @turn_if_due() else return
-    @hold_desk(turn, (edit volunteer, held) => volunteer.use_turn(held))
-  } catch e {
-    if e is desk.Trouble(:no_drill(_)) { fail e }
-    if not tasks.is_canceled() { @wait_out("{e}") }
-    return
-  }
-
-  @dialog.clear_trouble()
-  @tell(standing)
-}
-
-fn Volunteer.wait_out(edit self, trouble: Str) {
-  @dialog.report_trouble(trouble)
-
-  // A turn that fails may have rung this card, so without a pause it would be retried at once. An
-  // answer ends the pause, since its time may be running out.
-  tasks.limit_waits(tick, () => @dialog.keyboard.wait())
-  if @has_business { @presence.hold_off_deadline() }
-
-  // The team may have been published before the trouble began. If even reading fails, the next try
-  // will report it.
-  board = desk.inspect(@presence.top, 0s) catch _ { return }
-  if @presence.assignment_on(board) is some(posting) { @tell(:assigned(posting)) }
-}
-
-// Nobody is told when a process is killed or a call's time runs out. So if a whole tick has passed
-// in which no process settled the drill, this one does. However many are waiting, about one of
-// them looks in each tick.
-fn Volunteer.turn_if_due(edit self) -> Desk? {
-  if @presence.rings() != @rings { @has_business = true }
-  if @has_business { return @queue_for_turn() }
-
-  now = Clock.monotonic()
-  if now < @next_look { return none }
-  @next_look = now + tick
-
-  stamp = desk.read_stamp(@presence.top)
-  if replace(edit @stamp, stamp) != stamp { return none }
-  desk.try_turn(@presence.top)
-}
-
-// There may be a call to show or a yes to save, so the volunteer's time mustn't run out meanwhile.
-// Returns none if the check-in ends first.
-fn Volunteer.queue_for_turn(edit self) -> Desk? {
-  var queue = desk.Queue.join(@presence.top)
-  loop {
-    leaving.give_up_card_if_leaving(edit @presence, edit @dialog)
-    @attend_to_terminal()
-    if @presence.has_left or @is_done() { return none }
-
-    @presence.hold_off_deadline()
-    if desk.try_turn(@presence.top) is some(turn) { return turn }
-    queue.pause()
-  }
-}
-
-// Holds the desk for just as long as the work takes, whether or not that fails. If the volunteer
-// has left meanwhile, their card goes before the desk does.
-inline fn Volunteer.hold_desk<R: Owned, E>(
-  edit self,
-  take turn: Desk,
-  work: fn(edit Volunteer, Desk) -> R fails E,
-) -> R {
-  done = work(edit self, turn) catch e {
-    leaving.give_up_card_if_leaving(edit @presence, edit @dialog)
-    fail e
-  }
-
-  leaving.give_up_card_if_leaving(edit @presence, edit @dialog)
-  done
-}
-
-fn Volunteer.use_turn(edit self, turn: Desk) -> Standing {
-  // A process accepts only for its own volunteer, and only a call that they agreed to.
-  claim before records.Roster.accepted_by(roster, name) {
-    name == old @presence.name and (old @accepts_any or (old @accepted_call)?.number == roster.call)
-  }
-
-  var standing = @presence.standing_on(turn.settle())
-  while standing is :called(posting, time)
-      and not posting.seat.has_accepted
-      and @agrees_to(posting) {
-    invariant if standing is :called(held, _) {
-      last Desk.load returned seen and seen.calls.get(held.village) == held.roster
-    }
-
-    roster = posting.roster.accepted_by(@presence.name)
-    turn.save_call(posting.village, roster)
-
-    // Only the last yes makes a step due, and reading a big drill again would double the turn.
-    if roster.seats.any(seat => not seat.has_accepted) {
-      seat = Seat { ..posting.seat, has_accepted: true }
-      standing = :called(Posting { village: posting.village, roster, seat }, time)
-      break
-    }
-
-    standing = @presence.standing_on(turn.settle())
-  }
-
-  if standing is :assigned(_) { turn.secure(:teams) }
-
-  // A call is shown as soon as this turn is over, however long it took.
-  rings = @presence.rings()
-  if @has_business or rings != @rings { @presence.hold_off_deadline() }
-  @rings = rings
-  @has_business = false
-  standing
-}
-
-fn Volunteer.agrees_to(self, posting: Posting) -> Bool {
-  @accepts_any or @accepted_call == Call(posting.village, posting.roster)
-}
 
 fn Volunteer.say(edit self, line: Str) {
   @dialog.add_line(line)
