@@ -68,9 +68,14 @@ inline fn Volunteer.hold_desk<R: Owned, E>(
 }
 
 fn Volunteer.use_turn(edit self, turn: Desk) -> Standing {
-  // A process accepts only for its own volunteer, and only a call that they agreed to.
+  // A process accepts only for its own volunteer, and only the very call that they agreed to.
   claim before records.Roster.accepted_by(roster, name) {
-    name == old @presence.name and (old @accepts_any or (old @accepted_call)?.number == roster.call)
+    name == old @presence.name
+      and (old @accepts_any
+        or (old @accepted_call is some(call)
+          and call == Call(call.village, roster)
+          and last Desk.load returned seen
+          and seen.calls.get(call.village) == roster))
   }
 
   var standing = @presence.standing_on(turn.settle())
