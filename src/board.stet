@@ -67,8 +67,8 @@ pub fn Board.next_step(self, now: Moment) -> Step? {
   wanted = villages.flat_map(village => copy @request_of(village).roles)
   candidates = sparing.rank(free, wanted)
   prove are_candidates(self, candidates)
-  holding = @holding_requests(now)
-  var holders = matching.Holders()
+  holding_requests = @holding_requests(now)
+  var lineup = matching.Lineup()  // Each search behind a hold starts from the last one's answer.
   for at, village in villages {
     invariant every done in 0..at { not can_be_called(self, villages[done], now) }
 
@@ -78,20 +78,20 @@ pub fn Board.next_step(self, now: Moment) -> Step? {
     }
 
     var people = matching.fill(roles, candidates) else continue
-    held = held_ahead_of(@request_of(village), holding)
-    prove held == held_roles(self, village, now)
+    roles_held = held_ahead_of(@request_of(village), holding_requests)
+    prove roles_held == held_roles(self, village, now)
     prove every team: List<Name> {
-      can_spare(self, held, team) == holds.can_spare(held, candidates, team)
+      can_spare(self, roles_held, team) == holds.can_spare(roles_held, candidates, team)
     } by {
-      spares_alike(self, candidates, held, team)
+      spares_alike(self, candidates, roles_held, team)
     }
 
-    if not held.is_empty() {
-      people = holds.fill(roles, held, candidates, edit holders) else continue
+    if not roles_held.is_empty() {
+      people = holds.fill(roles, roles_held, candidates, edit lineup) else continue
     }
 
     proof nothing_held(self, people)
-    prove can_spare(self, held, people)
+    prove can_spare(self, roles_held, people)
     seats = seats_for(roles, people, free)
     prove seats.map(seat => seat.name) == people
     return :call(village, Roster { call: @counters.call + 1, called_at: now, seats })

@@ -3,7 +3,7 @@
 part proofs/holds
 
 import ./matching {
-  Candidates, Holders, fill_most, filled, fills_at_most, is_ahead, is_lineup, is_team,
+  Candidates, Lineup, fill_most, filled, fills_at_most, is_ahead, is_lineup, is_team,
 }
 import ./names { Name }
 
@@ -44,12 +44,12 @@ pub spec fn cannot_join(
 }
 
 // Returns a different person for each role, or none if no such team is allowed. `held` has the
-// roles of the holding villages, and `holders` only saves time from one call to the next.
+// roles of the holding villages, and `lineup` only saves time from one call to the next.
 pub fn fill(
   roles: [Name],
   held: [Name],
   candidates: Candidates,
-  edit holders: Holders,
+  edit lineup: Lineup,
 ) -> List<Name>? {
   claim if result is some(people) { is_allowed(roles, held, candidates, people) }
   claim if result is some(people) {
@@ -62,9 +62,9 @@ pub fn fill(
     every people: List<Name> { not is_allowed(roles, held, candidates, people) }
   }
 
-  most = fill_most(held, candidates, edit holders) + roles.size
-  spec kept = holders
-  if fill_most(held + roles, candidates, edit holders) < most {
+  most = fill_most(held, candidates, edit lineup) + roles.size
+  spec kept = lineup
+  if fill_most(held + roles, candidates, edit lineup) < most {
     prove every people: List<Name> { not is_allowed(roles, held, candidates, people) } by {
       if is_allowed(roles, held, candidates, people) {
         fits_beside(roles, held, candidates, people, kept)
@@ -74,7 +74,7 @@ pub fn fill(
     return none
   }
 
-  chosen = choose(roles, held, candidates, most, edit holders, proof_only(kept))
+  chosen = choose(roles, held, candidates, most, edit lineup, proof_only(kept))
   people = matching.fill(roles, chosen) else panic("those who were chosen make a team")
   proof pigeonhole(people, name => name, chosen.keys())
   people
@@ -88,7 +88,7 @@ fn choose(
   held: [Name],
   candidates: Candidates,
   most: Int,
-  edit holders: Holders,
+  edit lineup: Lineup,
   kept: ProofOnly<List<Name?>>,
 ) -> Candidates {
   proved require is_lineup(held, candidates, kept) and fills_at_most(held, candidates, filled(kept))
@@ -107,7 +107,7 @@ fn choose(
     open_to[name] = any_post_for(skills)
   }
 
-  var taken = Candidates<Name>(), seated = Holders()
+  var taken = Candidates<Name>(), seated = Lineup()
   for name, skills in candidates {
     invariant is_barred(candidates, taken, open_to)
     invariant every member, known in taken {
@@ -126,7 +126,7 @@ fn choose(
     spec tried = taken
     spec tried_open = open_to
     if fill_most(roles, taken, edit seated) < taken.size
-        or fill_most(posts, open_to, edit holders) < most {
+        or fill_most(posts, open_to, edit lineup) < most {
       prove every team: List<Name> {
         if is_allowed(roles, held, candidates, team) {
           any member, _ in tried { not team.has(member) }
@@ -143,7 +143,7 @@ fn choose(
       prove every member: Name { taken.has(member) == before.has(member) }
       prove cannot_join(roles, held, candidates, taken.keys(), name)
     } else {
-      proof leaves_enough(roles, held, candidates, kept, taken, open_to, posts, holders)
+      proof leaves_enough(roles, held, candidates, kept, taken, open_to, posts, lineup)
     }
   }
 

@@ -5,8 +5,8 @@ import ./names { Name }
 // a name, but it can be anything that tells one kind of role from another.
 pub type Candidates<S = Name> = Map<Name, List<S>>
 
-// Who holds each role so far.
-pub type Holders = List<Name?>
+// Who fills each role so far.
+pub type Lineup = List<Name?>
 
 // A different, qualified person for each role.
 pub spec fn is_team(roles: [Name], candidates: Candidates, people: [Name]) -> Bool {
@@ -38,22 +38,22 @@ pub spec fn passes_nobody_over(roles: [Name], candidates: Candidates, people: [N
 pub spec fn is_lineup<S: Key + Copy + Owned>(
   roles: [S],
   candidates: Candidates<S>,
-  holders: [Name?],
+  lineup: [Name?],
 ) -> Bool {
-  holders.size == roles.size
-    and (every at in 0..holders.size {
-      if holders[at] is some(name) {
+  lineup.size == roles.size
+    and (every at in 0..lineup.size {
+      if lineup[at] is some(name) {
         candidates.get(name) is some(skills) and skills.has(roles[at])
       }
     })
-    and (every at in 0..holders.size {
-      every other in 0..holders.size {
-        if at != other and holders[at] is not none { holders[at] != holders[other] }
+    and (every at in 0..lineup.size {
+      every other in 0..lineup.size {
+        if at != other and lineup[at] is not none { lineup[at] != lineup[other] }
       }
     })
 }
 
-pub spec fn filled(holders: [Name?]) -> Int { holders.count(holder => holder is not none) }
+pub spec fn filled(lineup: [Name?]) -> Int { lineup.count(member => member is not none) }
 
 // No arrangement fills more than this many of the roles.
 pub spec fn fills_at_most<S: Key + Copy + Owned>(
@@ -61,8 +61,8 @@ pub spec fn fills_at_most<S: Key + Copy + Owned>(
   candidates: Candidates<S>,
   most: Int,
 ) -> Bool {
-  every holders: List<Name?> {
-    if is_lineup(roles, candidates, holders) { filled(holders) <= most }
+  every lineup: List<Name?> {
+    if is_lineup(roles, candidates, lineup) { filled(lineup) <= most }
   }
 }
 
@@ -74,17 +74,17 @@ spec fn has_only<S: Key + Copy + Owned>(
   candidates.get(name) is some(skills) and every skill in skills { allowed.has(skill) }
 }
 
-// Each role that needs one of the `full` skills is held by someone who has no other kind. So those
-// holders can only trade places, which makes room for nobody.
+// Each role that needs one of the `full` skills is filled by someone who has no other kind. So
+// those members can only trade places, which makes room for nobody.
 spec fn are_full<S: Key + Copy + Owned>(
   roles: [S],
   candidates: Candidates<S>,
-  holders: [Name?],
+  lineup: [Name?],
   full: [S],
 ) -> Bool {
-  holders.size == roles.size and every at in 0..roles.size {
+  lineup.size == roles.size and every at in 0..roles.size {
     if full.has(roles[at]) {
-      holders[at] is some(name) and has_only(candidates, name, full)
+      lineup[at] is some(name) and has_only(candidates, name, full)
     }
   }
 }
@@ -93,40 +93,40 @@ spec fn are_full<S: Key + Copy + Owned>(
 proof fn vacancy_is_final(
   roles: [Name],
   candidates: Candidates,
-  holders: [Name?],
+  lineup: [Name?],
   full: [Name],
   people: [Name],
 ) {
-  require is_lineup(roles, candidates, holders), are_full(roles, candidates, holders, full)
-  require every name, _ in candidates { holders.has(name) or has_only(candidates, name, full) }
+  require is_lineup(roles, candidates, lineup), are_full(roles, candidates, lineup, full)
+  require every name, _ in candidates { lineup.has(name) or has_only(candidates, name, full) }
   require is_team(roles, candidates, people)
-  claim not holders.has(none)
+  claim not lineup.has(none)
 
-  // Keep the holders of the full roles, and take the rest from the team. These are all different
-  // people, and all holders, so there are as many holders as roles.
+  // Keep the members in the full roles, and take the rest from the team. These are all different
+  // people, and all in the lineup, so it has as many members as roles.
   mixed = range_list(0, roles.size)
-    .map(at => if full.has(roles[at]) { holders[at] } else { some(people[at]) })
+    .map(at => if full.has(roles[at]) { lineup[at] } else { some(people[at]) })
 
-  pigeonhole(mixed, holder => holder, holders)
+  pigeonhole(mixed, member => member, lineup)
 }
 
 // In the same way, no arrangement could fill more of the roles.
 proof fn none_is_fuller<S: Key + Copy + Owned>(
   roles: [S],
   candidates: Candidates<S>,
-  holders: [Name?],
+  lineup: [Name?],
   full: [S],
   other: [Name?],
 ) {
-  require is_lineup(roles, candidates, holders), are_full(roles, candidates, holders, full)
-  require every name, _ in candidates { holders.has(name) or has_only(candidates, name, full) }
+  require is_lineup(roles, candidates, lineup), are_full(roles, candidates, lineup, full)
+  require every name, _ in candidates { lineup.has(name) or has_only(candidates, name, full) }
   require is_lineup(roles, candidates, other)
-  claim filled(other) <= filled(holders)
+  claim filled(other) <= filled(lineup)
 
   mixed =
-    range_list(0, roles.size).map(at => if full.has(roles[at]) { holders[at] } else { other[at] })
+    range_list(0, roles.size).map(at => if full.has(roles[at]) { lineup[at] } else { other[at] })
   no_fewer_filled(other, mixed)
-  no_more_filled(mixed, holders)
+  no_more_filled(mixed, lineup)
 }
 
 pub proof fn no_fewer_filled(some_filled: [Name?], more_filled: [Name?]) {
@@ -153,9 +153,9 @@ pub proof fn no_more_filled(part: [Name?], whole: [Name?]) {
   claim filled(part) <= filled(whole)
 
   pigeonhole(
-    part.filter(holder => holder is not none),
-    holder => holder,
-    whole.filter(holder => holder is not none),
+    part.filter(member => member is not none),
+    member => member,
+    whole.filter(member => member is not none),
   )
 }
 
@@ -185,120 +185,120 @@ pub fn fill(roles: [Name], candidates: Candidates) -> List<Name>? {
 
   if candidates.size < roles.size { return none }
 
-  var holders: Holders = List.filled(roles.size, none), tried = Set<Name>()
+  var lineup: Lineup = List.filled(roles.size, none), tried = Set<Name>()
   spec var full = List<Name>()
   for name, skills in candidates {
-    invariant is_lineup(roles, candidates, holders)
-    invariant every at in 0..holders.size {
-      if holders[at] is some(holder) { not _rest.has(holder) }
+    invariant is_lineup(roles, candidates, lineup)
+    invariant every at in 0..lineup.size {
+      if lineup[at] is some(member) { not _rest.has(member) }
     }
 
-    invariant are_full(roles, candidates, holders, full)
+    invariant are_full(roles, candidates, lineup, full)
     invariant every skill in tried { full.has(skill) }
     invariant every seen, _ in candidates {
-      _rest.has(seen) or holders.has(seen) or has_only(candidates, seen, full)
+      _rest.has(seen) or lineup.has(seen) or has_only(candidates, seen, full)
     }
 
     invariant every at in 0..roles.size {
       every seen, known in candidates {
-        if known.has(roles[at]) and not _rest.has(seen) and not holders.has(seen) {
-          holders[at] is some(holder) and is_ahead(candidates, holder, seen)
+        if known.has(roles[at]) and not _rest.has(seen) and not lineup.has(seen) {
+          lineup[at] is some(member) and is_ahead(candidates, member, seen)
         }
       }
     }
 
     prove every at in 0..roles.size {
-      if holders[at] is some(holder) { is_ahead(candidates, holder, name) }
+      if lineup[at] is some(member) { is_ahead(candidates, member, name) }
     }
 
     // A search that fails moves nobody, so the skills that it tried needn't be tried again.
-    vacant = make_room(roles, candidates, skills, edit holders, edit tried, proof_only(full)) else {
+    vacant = make_room(roles, candidates, skills, edit lineup, edit tried, proof_only(full)) else {
       spec full += tried.keys()
       continue
     }
 
-    holders[vacant] = name
+    lineup[vacant] = name
     tried = Set()
   }
 
   prove every team: List<Name> {
-    if is_team(roles, candidates, team) { not holders.has(none) }
+    if is_team(roles, candidates, team) { not lineup.has(none) }
   } by {
-    vacancy_is_final(roles, candidates, holders, full, team)
+    vacancy_is_final(roles, candidates, lineup, full, team)
   }
 
   var people = List<Name>()
-  for at, holder in holders {
-    invariant people.size == at and every done in 0..at { holders[done] == people[done] }
+  for at, member in lineup {
+    invariant people.size == at and every done in 0..at { lineup[done] == people[done] }
 
-    people.push(try holder)
+    people.push(try member)
   }
 
   people
 }
 
-// Fills as many of the roles as can be filled at once, and returns how many that is. `holders` may
+// Fills as many of the roles as can be filled at once, and returns how many that is. `lineup` may
 // start as anything. Those who still fit are kept, so an answer to a similar question saves time.
 pub fn fill_most<S: Key + Copy + Owned>(
   roles: [S],
   candidates: Candidates<S>,
-  edit holders: Holders,
+  edit lineup: Lineup,
 ) -> Size {
-  claim is_lineup(roles, candidates, holders) and result == filled(holders)
+  claim is_lineup(roles, candidates, lineup) and result == filled(lineup)
   claim fills_at_most(roles, candidates, result)
 
-  earlier = replace(edit holders, List.filled(roles.size, none))
+  earlier = replace(edit lineup, List.filled(roles.size, none))
   var placed = Set<Name>()
-  for at, holder in earlier.first_items(roles.size) {
-    invariant is_lineup(roles, candidates, holders)
-    invariant every later in at..holders.size { holders[later] is none }
-    invariant every name: Name { placed.has(name) == holders.has(name) }
+  for at, member in earlier.first_items(roles.size) {
+    invariant is_lineup(roles, candidates, lineup)
+    invariant every later in at..lineup.size { lineup[later] is none }
+    invariant every name: Name { placed.has(name) == lineup.has(name) }
 
-    name = holder else continue
+    name = member else continue
     skills = candidates.get(name) else continue
-    if skills.has(roles[at]) and placed.add(name) { holders[at] = name }
+    if skills.has(roles[at]) and placed.add(name) { lineup[at] = name }
   }
 
   var tried = Set<S>()
   spec var full = List<S>()
   for name, skills in candidates {
-    invariant is_lineup(roles, candidates, holders)
-    invariant every at in 0..holders.size {
-      if holders[at] is some(holder) { placed.has(holder) or not _rest.has(holder) }
+    invariant is_lineup(roles, candidates, lineup)
+    invariant every at in 0..lineup.size {
+      if lineup[at] is some(member) { placed.has(member) or not _rest.has(member) }
     }
 
-    invariant every kept in placed { holders.has(kept) }
-    invariant are_full(roles, candidates, holders, full)
+    invariant every kept in placed { lineup.has(kept) }
+    invariant are_full(roles, candidates, lineup, full)
     invariant every skill in tried { full.has(skill) }
     invariant every seen, _ in candidates {
-      _rest.has(seen) or holders.has(seen) or has_only(candidates, seen, full)
+      _rest.has(seen) or lineup.has(seen) or has_only(candidates, seen, full)
     }
 
     if placed.has(name) { continue }
-    vacant = make_room(roles, candidates, skills, edit holders, edit tried, proof_only(full)) else {
+    vacant = make_room(roles, candidates, skills, edit lineup, edit tried, proof_only(full)) else {
       spec full += tried.keys()
       continue
     }
 
-    holders[vacant] = name
+    lineup[vacant] = name
     tried = Set()
   }
 
   prove every other: List<Name?> {
-    if is_lineup(roles, candidates, other) { filled(other) <= filled(holders) }
+    if is_lineup(roles, candidates, other) { filled(other) <= filled(lineup) }
   } by {
-    none_is_fuller(roles, candidates, holders, full, other)
+    none_is_fuller(roles, candidates, lineup, full, other)
   }
 
-  holders.count(holder => holder is not none)
+  lineup.count(member => member is not none)
 }
 
 spec fn was_tried<S: Key + Copy + Owned>(
   candidates: Candidates<S>,
-  holder: Name?,
+  member: Name?,
   tried: Set<S>,
 ) -> Bool {
-  holder is some(name)
+  member is some(name)
     and candidates.get(name) is some(skills)
     and every skill in skills { tried.has(skill) }
 }
@@ -306,94 +306,94 @@ spec fn was_tried<S: Key + Copy + Owned>(
 spec fn is_searched<S: Key + Copy + Owned>(
   roles: [S],
   candidates: Candidates<S>,
-  holders: [Name?],
+  lineup: [Name?],
   before: Set<S>,
   tried: Set<S>,
 ) -> Bool {
-  holders.size == roles.size and every at in 0..roles.size {
+  lineup.size == roles.size and every at in 0..roles.size {
     if tried.has(roles[at]) and not before.has(roles[at]) {
-      was_tried(candidates, holders[at], tried)
+      was_tried(candidates, lineup[at], tried)
     }
   }
 }
 
 // Returns a vacant role for someone who has these skills. If there's none, it vacates one by moving
-// its holder to another role, whose holder may have to move in turn.
+// its member to another role, whose member may have to move in turn.
 fn make_room<S: Key + Copy + Owned>(
   roles: [S],
   candidates: Candidates<S>,
   skills: [S],
-  edit holders: Holders,
+  edit lineup: Lineup,
   edit tried: Set<S>,
   full: ProofOnly<List<S>>,
 ) -> Size? {
-  proved require is_lineup(roles, candidates, holders)
-  proved require are_full(roles, candidates, holders, full)
-  claim is_lineup(roles, candidates, holders)
+  proved require is_lineup(roles, candidates, lineup)
+  proved require are_full(roles, candidates, lineup, full)
+  claim is_lineup(roles, candidates, lineup)
   claim if result is some(vacant) {
-    vacant < roles.size and holders[vacant] is none and skills.has(roles[vacant])
+    vacant < roles.size and lineup[vacant] is none and skills.has(roles[vacant])
   } else {
-    holders == old holders
+    lineup == old lineup
   }
 
   claim every at in 0..roles.size {
-    if (old tried).has(roles[at]) { holders[at] == (old holders)[at] }
+    if (old tried).has(roles[at]) { lineup[at] == (old lineup)[at] }
   }
 
-  claim every at in 0..roles.size { holders[at] is none or (old holders).has(holders[at]) }
+  claim every at in 0..roles.size { lineup[at] is none or (old lineup).has(lineup[at]) }
   claim if result is some(vacant) { not (old tried).has(roles[vacant]) }
   claim every skill in old tried { tried.has(skill) }
 
   // Nobody loses their role, and the full roles are left as they are.
-  claim every holder in old holders { holders.has(holder) }
+  claim every member in old lineup { lineup.has(member) }
   claim every at in 0..roles.size {
-    if full.has(roles[at]) { holders[at] == (old holders)[at] }
+    if full.has(roles[at]) { lineup[at] == (old lineup)[at] }
   }
 
   claim if result is not none {
     any skill in skills { not full.has(skill) }
   }
 
-  // A search that fails has tried each of these skills, and those of each holder that it met.
+  // A search that fails has tried each of these skills, and those of each member that it met.
   claim if result is none {
     (every skill in skills { tried.has(skill) })
-      and is_searched(roles, candidates, holders, old tried, tried)
+      and is_searched(roles, candidates, lineup, old tried, tried)
   }
 
   for done, skill in skills {
-    invariant holders == old holders
+    invariant lineup == old lineup
     invariant every known in old tried { tried.has(known) }
     invariant every known in skills[..done] { tried.has(known) }
-    invariant is_searched(roles, candidates, holders, old tried, tried)
+    invariant is_searched(roles, candidates, lineup, old tried, tried)
 
     spec before = tried
     if not tried.add(skill) { continue }
 
     for at, role in roles {
       invariant every other in 0..at {
-        if roles[other] == skill { holders[other] is not none }
+        if roles[other] == skill { lineup[other] is not none }
       }
 
-      if role == skill and holders[at] is none { return at }
+      if role == skill and lineup[at] is none { return at }
     }
 
     for at, role in roles {
-      invariant holders == old holders and tried.has(skill)
+      invariant lineup == old lineup and tried.has(skill)
       invariant every known in before { tried.has(known) }
       invariant every other in 0..roles.size {
         if tried.has(roles[other])
             and not (old tried).has(roles[other])
             and (roles[other] != skill or other < at) {
-          was_tried(candidates, holders[other], tried)
+          was_tried(candidates, lineup[other], tried)
         }
       }
 
       if role != skill { continue }
-      holder = holders[at] else continue
-      holder_skills = candidates.get(holder) else panic("every holder is a candidate")
+      member = lineup[at] else continue
+      member_skills = candidates.get(member) else panic("every member is a candidate")
       vacant =
-        make_room(roles, candidates, holder_skills, edit holders, edit tried, full) else continue
-      holders.swap(at, vacant)
+        make_room(roles, candidates, member_skills, edit lineup, edit tried, full) else continue
+      lineup.swap(at, vacant)
       return at
     }
   }

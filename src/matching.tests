@@ -75,14 +75,14 @@ test "fills as many roles as any arrangement does, whatever it starts from" (
   earlier: List<Person?>,
 ) {
   candidates = numbered(people)
-  var holders: Holders = earlier.map(holder => holder.map(person => names.parse("{person}")))
-  filled = fill_most(roles.map(role => names.parse(role.name)), candidates, edit holders)
-  expect filled == most(roles, people, []) and holders.size == roles.size
-  expect holders.count(holder => holder is not none) == filled
+  var lineup: Lineup = earlier.map(member => member.map(person => names.parse("{person}")))
+  filled = fill_most(roles.map(role => names.parse(role.name)), candidates, edit lineup)
+  expect filled == most(roles, people, []) and lineup.size == roles.size
+  expect lineup.count(member => member is not none) == filled
 
-  for at, holder in holders {
-    name = holder else continue
+  for at, member in lineup {
+    name = member else continue
     expect candidates.get(name)?.has(names.parse(roles[at].name)) == true
-    expect holders.find(holder) == at
+    expect lineup.find(member) == at
   }
 }

@@ -61,7 +61,7 @@ pub fn of_change(before: Standing, now: Standing, place: Size) -> List<Text> {
       }
     }
     :assigned(Posting { village, roster, seat }) =>
-      lines.push("Go to {village} as {seat.role}. Your team: {status.lineup(roster)}.")
+      lines.push("Go to {village} as {seat.role}. Your team: {status.members(roster)}.")
     :missed_call => lines.push("You didn't accept a call in time, so you're checked out.")
     :left => lines.push("You're checked out.")
     :left_unsure => lines.push(

@@ -209,16 +209,16 @@ spec fn can_spare(board: Board, held: [Name], people: [Name]) -> Bool {
 }
 
 // The same, except that some of the roles may be vacant.
-spec fn could_partly_fill(board: Board, roles: [Name], holders: [Name?]) -> Bool {
-  holders.size == roles.size
-    and (every at in 0..holders.size {
-      if holders[at] is some(name) {
+spec fn could_partly_fill(board: Board, roles: [Name], lineup: [Name?]) -> Bool {
+  lineup.size == roles.size
+    and (every at in 0..lineup.size {
+      if lineup[at] is some(name) {
         is_free(board, name) and board.cards.get(name) is some(card) and card.skills.has(roles[at])
       }
     })
-    and (every at in 0..holders.size {
-      every other in 0..holders.size {
-        if at != other and holders[at] is not none { holders[at] != holders[other] }
+    and (every at in 0..lineup.size {
+      every other in 0..lineup.size {
+        if at != other and lineup[at] is not none { lineup[at] != lineup[other] }
       }
     })
 }

@@ -1,13 +1,13 @@
 // The board, as people read it.
 import ./board { Board, held_ahead_of }
-import ./matching { Candidates, Holders }
+import ./matching { Candidates, Lineup }
 import ./names { Name }
 import ./records { Roster }
 import ./sparing
 
 pub fn report(found: Board, now: Moment) -> Text {
   board = found.without_failed_calls()
-  teams = board.teams.map((village, roster) => "{village}: {lineup(roster)}")
+  teams = board.teams.map((village, roster) => "{village}: {members(roster)}")
   calls = board.calls.map((village, roster) => "{roster.call} for {village}: {answers(roster)}")
   volunteers = board.free_cards()
     .entry_list()
@@ -23,13 +23,13 @@ pub fn report(found: Board, now: Moment) -> Text {
 fn needs(board: Board, now: Moment) -> List<Text> {
   free = sparing.rank(board.free_cards(), [])
   holding = board.holding_requests(now)
-  var lines = List<Text>(), holders = Holders()
+  var lines = List<Text>(), lineup = Lineup()
   for village in board.waiting_villages() {
     request = board.request_of(village)
     var line = "{village}, urgency {request.urgency}: {request.roles.join(", ")}"
     if request.hold_left(now) is some(left) { line += "; holding {left.round_up(1m) / 1m}m" }
 
-    short = short_of(request.roles, held_ahead_of(request, holding), free, edit holders)
+    short = short_of(request.roles, held_ahead_of(request, holding), free, edit lineup)
     if not short.is_empty() { line += "; short of {short.join(", ")}" }
     lines.push(line)
   }
@@ -43,13 +43,13 @@ fn short_of(
   roles: [Name],
   take held: List<Name>,
   free: Candidates,
-  edit holders: Holders,
+  edit lineup: Lineup,
 ) -> List<Name> {
   var wanted = held, short = List<Name>()
-  var most = matching.fill_most(wanted, free, edit holders)
+  var most = matching.fill_most(wanted, free, edit lineup)
   for role in roles {
     wanted.push(role)
-    if matching.fill_most(wanted, free, edit holders) > most {
+    if matching.fill_most(wanted, free, edit lineup) > most {
       most += 1
     } else {
       _ = wanted.pop()
@@ -60,7 +60,7 @@ fn short_of(
   short
 }
 
-pub fn lineup(roster: Roster) -> Text {
+pub fn members(roster: Roster) -> Text {
   roster.seats.map(seat => "{seat.name} ({seat.role})").join(", ")
 }
 

@@ -74,8 +74,8 @@ proof fn spares_alike(board: Board, candidates: Candidates, held: [Name], people
   require are_candidates(board, candidates)
   claim can_spare(board, held, people) == holds.can_spare(held, candidates, people)
 
-  prove every holders: List<Name?> {
-    could_partly_fill(board, held, holders) == matching.is_lineup(held, candidates, holders)
+  prove every lineup: List<Name?> {
+    could_partly_fill(board, held, lineup) == matching.is_lineup(held, candidates, lineup)
   }
 }
 

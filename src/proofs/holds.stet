@@ -90,14 +90,14 @@ proof fn leaves_enough(
   taken: Candidates,
   open_to: Candidates<Post>,
   posts: List<Post>,
-  holders: List<Name?>,
+  lineup: List<Name?>,
 ) {
   require fills_at_most(held, candidates, filled(kept))
   require are_posts(roles, held, posts), is_barred(candidates, taken, open_to)
-  require is_lineup(posts, open_to, holders), filled(holders) >= filled(kept) + roles.size
+  require is_lineup(posts, open_to, lineup), filled(lineup) >= filled(kept) + roles.size
   claim can_spare(held, candidates, taken.keys())
 
-  rest = holders[..held.size]
+  rest = lineup[..held.size]
   prove is_lineup(held, candidates, rest)
   prove every name, _ in taken { not rest.has(name) }
 }
