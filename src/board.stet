@@ -227,7 +227,7 @@ pub fn Board.waiting_villages(self) -> List<Name> {
 
   @requests.keys()
     .filter(village => not @calls.has(village) and not @teams.has(village))
-    .sorted_by(village => (-@request_of(village).urgency, @request_of(village).number))
+    .sorted_by(village => @request_of(village).serving_order())
 }
 
 // The requests of the waiting villages whose holds are running.
@@ -248,13 +248,15 @@ pub fn Board.holding_requests(self, now: Moment) -> List<Request> {
 fn in_order_served(requests: [Request]) -> List<Request> {
   claim is_permutation(result, requests)
 
-  requests.sorted_by(request => (-request.urgency, request.number))
+  requests.sorted_by(request => request.serving_order())
 }
 
 pub fn held_ahead_of(request: Request, holding: [Request]) -> List<Name> {
   claim result == roles_ahead(request, holding)
 
-  holding.filter(other => other.is_ahead_of(request)).flat_map(other => copy other.roles)
+  holding
+    .filter(other => other.serving_order() < request.serving_order())
+    .flat_map(other => copy other.roles)
 }
 
 pub fn Board.request_of(self, village: Name) -> read Request {

@@ -37,9 +37,8 @@ pub fn Request.hold_left(self, now: Moment) -> Duration? {
   if now < until { until - now } else { none }
 }
 
-pub fn Request.is_ahead_of(self, other: Request) -> Bool {
-  (-@urgency, @number) < (-other.urgency, other.number)
-}
+// Villages are served from the lowest of these: the most urgent first, and then the earliest.
+pub fn Request.serving_order(self) -> (Int, Size) { (-@urgency, @number) }
 
 pub fn Roster.seat_of(self, name: Name) -> read Seat? {
   @seats.first_where(seat => seat.name == name)
