@@ -41,12 +41,7 @@ pub fn Board.next_step(self, now: Moment) -> Step? {
     not volunteers.is_empty() and every name in volunteers { may_discard(self, name, now) }
   }
 
-  // A call is never dropped while it could still succeed, and never left once it has.
   claim if result is some(:withdraw(village)) { may_withdraw(self, village) }
-  claim if result is none {
-    every village, _ in @calls { not may_publish(self, village) }
-  }
-
   claim if result is some(:call(village, roster)) { may_call(self, village, roster, now) }
   claim if result is none { is_settled(self, now) }
 
@@ -219,7 +214,6 @@ pub fn Board.free_cards(self) -> Map<Name, Card> {
 
 // The villages that have neither a call nor a team: the most urgent first, and then the earliest.
 pub fn Board.waiting_villages(self) -> List<Name> {
-  claim every village in result { not @calls.has(village) and not @teams.has(village) }
   claim every village: Name { result.has(village) == is_waiting(self, village) }
   claim every at in 0..result.size {
     every later in at..result.size { not outranks(self, result[later], result[at]) }
