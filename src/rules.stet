@@ -233,6 +233,7 @@ spec fn roles_ahead(request: Request, others: [Request]) -> [Name] {
   others.filter(other => comes_first(other, request)).flat_map(other => other.roles)
 }
 
+// This shares the code's sort, which is proved to lose nothing. No rule depends on the order.
 spec fn all_holding(board: Board, now: Moment) -> [Request] {
   in_order_served(
     board.requests.entry_list()
