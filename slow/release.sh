@@ -3,16 +3,14 @@
 # that starts just after, have to take under a minute. Run it in an empty folder, with the built
 # program's whole path in PROGRAM.
 set -eu
-
-started=""
-trap 'kill -KILL $started 2> /dev/null || true' EXIT
+. "$(dirname "$0")/../test/helpers.sh"
+kill_started_at_exit
 
 "$PROGRAM" drill open
 "$PROGRAM" drill need top pilot $(yes medic | head -1000) --urgency 9 --hold 1h
 for number in $(seq 200); do "$PROGRAM" drill need "v$number" medic medic medic medic medic; done
 for number in $(seq 1000); do
-  "$PROGRAM" drill check-in "c$number" medic --yes > "c$number.out" 2> "c$number.err" &
-  started="$started $!"
+  start_accepting "c$number" medic
   until [ -s "c$number.out" ]; do kill -0 $!; sleep 0.01; done
 done
 

@@ -1,9 +1,9 @@
 #!/bin/sh
 # Two hundred real check-ins race to form thirty teams, while a tenth of them are killed.
 set -eu
-
-started=""
-trap 'kill -KILL $started 2> /dev/null || true' EXIT
+. "$(dirname "$0")/helpers.sh"
+patience=60
+kill_started_at_exit
 
 "$PROGRAM" drill open
 for village in $(seq 30); do
@@ -21,19 +21,14 @@ for number in $(seq 200); do
     3) skills="radio medic" ;;
   esac
   name="$number-$(echo "$skills" | tr ' ' -)"
-  "$PROGRAM" drill check-in "$name" $skills --yes > "$name.out" 2> "$name.err" &
-  started="$started $!"
+  start_accepting "$name" $skills
   if [ $((number % 10)) = 0 ]; then
     [ -z "$doomed" ] || kill -KILL "$doomed" 2> /dev/null || true
     doomed=$!
   fi
 done
 
-for _ in $(seq 600); do
-  [ "$(ls drill/teams | wc -l)" -lt 30 ] || break
-  sleep 0.1
-done
-
+await_teams 30 village
 "$PROGRAM" drill status | sed -n 's/^  \(village[0-9]*: \)/\1/p' > teams
 [ "$(wc -l < teams)" = 30 ] || { "$PROGRAM" drill status; exit 1; }
 

@@ -1,29 +1,19 @@
 #!/bin/sh
 # Ann pauses a real terminal with Ctrl-S. Each case has a drill of its own, and all run at once.
 set -eu
+. "$(dirname "$0")/helpers.sh"
+patience=15
 
 ctrl_s='\023'
 ctrl_q='\021'
 
-# Starts a check-in at a terminal, whose keys are the pipe NAME.in and whose screen is NAME.out.
-check_in() {
-  mkfifo "$1.in"
-  : > "$1.out"
-  SHELL=/bin/sh script -qfc "exec '$PROGRAM' drill check-in $*" /dev/null <> "$1.in" >> "$1.out" &
-  started="$started $!"
+# The terminal's keys are the pipe NAME.in, and its screen is NAME.out.
+check_in_at_terminal() {
+  start "$1" env SHELL=/bin/sh script -qfc "exec '$PROGRAM' drill check-in $*" /dev/null
   await "$1" 'is checked in'
 }
 
 press() { printf "$2" 1<> "$1.in"; }
-
-await() {
-  for _ in $(seq 300); do
-    if grep -qF -- "$2" "$1.out"; then return; fi
-    sleep 0.05
-  done
-  echo "$case: $1 never showed '$2': $(cat "$1.out")"
-  exit 1
-}
 
 call_while_paused() {
   press ann "$ctrl_s"
@@ -96,13 +86,12 @@ running=""
 for case in gets_the_whole_time gets_no_more_time misses_the_call_alone cannot_accept_unseen \
     can_still_leave; do
   (
-    started=""
-    trap 'kill -KILL $started 2> /dev/null || true' EXIT
+    kill_started_at_exit
     mkdir "$case"
     cd "$case"
     "$PROGRAM" drill open
-    check_in ann medic
-    check_in bob boat
+    check_in_at_terminal ann medic
+    check_in_at_terminal bob boat
     "$case"
   ) &
   running="$running $!"

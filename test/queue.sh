@@ -3,34 +3,23 @@
 # for. A thousand may be waiting at once, and each try takes time from the process that has the
 # turn.
 set -eu
+. "$(dirname "$0")/helpers.sh"
+kill_started_at_exit
 
-started=""
-trap 'kill -KILL $started 2> /dev/null || true' EXIT
-
-start() {
+# measure NAME ARGUMENT...
+# Starts a command whose wakeups are counted. It mustn't inherit this script's hold on the desk.
+measure() {
   name=$1
   shift
-  mkfifo "$name.in"
-  : > "$name.out"
-  "$PROGRAM" drill "$@" <> "$name.in" >> "$name.out" 2>&1 9>&- &
-  started="$started $!"
+  start "$name" "$PROGRAM" drill "$@" 9>&-
   echo $! > "$name.pid"
-}
-
-await() {
-  for _ in $(seq 600); do
-    if grep -qF "$2" "$1.out"; then return; fi
-    sleep 0.05
-  done
-  echo "$1 never printed '$2': $(cat "$1.out")"
-  exit 1
 }
 
 wakeups() { sed -n 's/^voluntary_ctxt_switches:\s*//p' "/proc/$(cat "$1")/status"; }
 
 "$PROGRAM" drill open
 for name in rung accepting correcting leaving; do
-  start "$name" check-in "$name" "$name"
+  measure "$name" check-in "$name" "$name"
   await "$name" 'is checked in'
 done
 
@@ -44,9 +33,9 @@ echo >> drill/cards/rung.json
 echo 'yes 1' > accepting.in
 echo 'skills medic' > correcting.in
 echo no > leaving.in
-start arriving check-in arriving boat
-start asking need amtali pilot
-start looking status
+measure arriving check-in arriving boat
+measure asking need amtali pilot
+measure looking status
 
 sleep 5
 for file in *.pid; do wakeups "$file" > "$file.before"; done

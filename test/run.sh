@@ -2,27 +2,8 @@
 # Takes the built program, $PROGRAM, through one drill with real locks and signals. It runs in an
 # empty folder.
 set -eu
-
-started=""
-trap 'kill -KILL $started 2> /dev/null || true' EXIT
-
-# Starts a check-in, whose input is the pipe NAME.in and whose output is NAME.out.
-check_in() {
-  mkfifo "$1.in"
-  : > "$1.out"
-  "$PROGRAM" drill check-in "$@" <> "$1.in" >> "$1.out" 2>&1 &
-  started="$started $!"
-  await "$1" 'is checked in'
-}
-
-await() {
-  for _ in $(seq 600); do
-    if grep -qF -- "$2" "$1.out"; then return; fi
-    sleep 0.05
-  done
-  echo "$1 never printed '$2': $(cat "$1.out")"
-  exit 1
-}
+. "$(dirname "$0")/helpers.sh"
+kill_started_at_exit
 
 expect_exit() {
   code=0
