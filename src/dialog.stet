@@ -63,7 +63,7 @@ pub fn Dialog.report_failed_correction(edit self, reason: LogLine) {
   )
 }
 
-// For when the team has come first. This reads the keyboard, since one may have only been typed.
+// For when the team has come first. This reads the keyboard, since a correction may still be there.
 pub fn Dialog.turn_down_corrections(edit self) {
   if not @is_correcting { @keyboard.catch_up() }
   if @is_correcting or @keyboard.has_correction() { @screen.add(news.too_late_to_correct) }

@@ -1,5 +1,5 @@
 // One check-in: a process that holds its card and waits, until it's on a team or checked out. It
-// attends by turns to the desk (turns.stet) and to the terminal, and hears each line that's typed.
+// attends to the desk (turns.stet) and to the terminal, and hears each line that's typed.
 part turns
 
 import tasks
